@@ -13,3 +13,9 @@ fn enter(path: Str, name: Str) -> TestClient {
 pub fn sign_up(name: Str) -> TestClient { enter("/join", name) }
 
 pub fn admin() -> TestClient { enter("/login", "lab") }
+
+pub fn appoint(name: Str) -> TestClient {
+  instructor = sign_up(name)
+  expect admin().put("/accounts/{name}/role", `{"role":"instructor"}`).status() == 204
+  instructor
+}
