@@ -1,6 +1,9 @@
-// Who may do what. Handlers don't test the caller themselves.
+// Who may do what. Handlers don't test the caller themselves. Someone who may not see a
+// season or a team gets 404, as if it didn't exist.
 import error
-import server/http { Staff }
+import server/http { SignedIn, Staff }
+import ./game/season { Season }
+import ./state { State, Team }
 
 // The ranks of accounts. Each includes those below it.
 pub const student_role = 0
@@ -9,4 +12,47 @@ pub const admin_role = 2
 
 pub fn require_admin(caller: Staff<Text>) {
   if caller.role < admin_role { fail error.forbidden("Only the admin may do that.") }
+}
+
+// An instructor who is dismissed no longer runs their seasons.
+fn is_instructor(caller: SignedIn<Text>, season: Season) -> Bool {
+  season.instructor == caller.id and caller.role >= instructor_role
+}
+
+// The id of the caller's team in this season.
+pub fn own_team(state: State, caller: SignedIn<Text>, season_id: Str) -> Text? {
+  state.places.get((caller.id, season_id))?.team
+}
+
+// The seasons that the caller runs or plays in, with their ids.
+pub fn own_seasons(state: State, caller: SignedIn<Text>) -> List<(Text, Season)> {
+  opened = state.seasons.all_with_key(it => it.instructor, caller.id).to_list()
+  played = state.places.all().under(caller.id).keys().map(((_, season_id)) => season_id)
+  opened.filter(((_, season)) => is_instructor(caller, season)) + state.seasons.get_all(played)
+}
+
+pub fn season_to_view(state: State, caller: SignedIn<Text>, id: Str) -> Season {
+  season = error.found(state.seasons.get(id))
+  if is_instructor(caller, season) or own_team(state, caller, id) is not none { return season }
+  fail error.not_found()
+}
+
+pub fn season_to_run(state: State, caller: SignedIn<Text>, id: Str) -> Season {
+  season = season_to_view(state, caller, id)
+  if not is_instructor(caller, season) { fail error.forbidden("Only the instructor may do that.") }
+  season
+}
+
+// A team's work is seen by its students and their instructor.
+pub fn team_to_view(state: State, caller: SignedIn<Text>, id: Str) -> Team {
+  team = error.found(state.teams.get(id))
+  is_member = own_team(state, caller, team.season) == id
+  if is_member or is_instructor(caller, state.season_of(team)) { return team }
+  fail error.not_found()
+}
+
+pub fn team_to_run(state: State, caller: SignedIn<Text>, id: Str) -> Team {
+  team = team_to_view(state, caller, id)
+  _ = season_to_run(state, caller, team.season)
+  team
 }

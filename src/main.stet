@@ -14,11 +14,13 @@ import server/saved_state
 import ./access
 import ./routes/accounts
 import ./routes/seasons
+import ./routes/teams
 import ./state { database }
 
 fn add_routes(edit router: http.Router<Text>) {
   accounts.add_routes(edit router)
   seasons.add_routes(edit router)
+  teams.add_routes(edit router)
   router.health("/healthz", () => true)
 }
 

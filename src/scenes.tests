@@ -1,5 +1,6 @@
 // Helpers for the tests that run the real server on a simulated network, disk and clock.
-import server/scenarios { TestClient, anonymous, as_user }
+import json
+import server/scenarios { Reply, TestClient, anonymous, as_user }
 import ./main
 
 pub fn with_server(scene: fn()) {
@@ -19,3 +20,28 @@ pub fn appoint(name: Str) -> TestClient {
   expect admin().put("/accounts/{name}/role", `{"role":"instructor"}`).status() == 204
   instructor
 }
+
+// A season, and the path of its routes.
+pub data Class { instructor: TestClient, path: Text }
+
+pub fn open_season(take instructor: TestClient, body: Str = `{"name":"Spring"}`) -> Class {
+  path = "/seasons/{instructor.post("/seasons", body).text_at("id")}"
+  Class { instructor, path }
+}
+
+// A student, and the path of their team's routes.
+pub data Player { client: TestClient, path: Text }
+
+// Signs a student up, and puts them on a new team.
+pub fn Class.add_player(self, name: Str) -> Player {
+  team = @instructor.post("{@path}/teams", json.object().put("name", "{name}'s team").finish())
+  @enroll(name, "/teams/{team.text_at("id")}")
+}
+
+pub fn Class.enroll(self, name: Str, team_path: Str) -> Player {
+  client = sign_up(name)
+  expect @instructor.put("{team_path}/members/{name}", "").status() == 204
+  Player { client, path: team_path }
+}
+
+pub fn Player.get(self, route: Str) -> Reply { @client.get("{@path}{route}") }

@@ -2,7 +2,7 @@
 // before its response is sent.
 import server/saved_state { Tx }
 import server/store
-import ./game/season { Season }
+import ./game/season { Name, Season }
 
 pub data SeasonIndexes { instructor: store.Index<Text> }
 
@@ -10,22 +10,45 @@ pub SeasonIndexes is store.Indexes<Text, Season> {
   fn add_keys(edit self, _id: Text, row: Season) { @instructor.add(row.instructor) }
 }
 
+pub data Team { season: Text, name: Name }
+pub data TeamIndexes { season: store.Index<Text> }
+
+pub TeamIndexes is store.Indexes<Text, Team> {
+  fn add_keys(edit self, _id: Text, row: Team) { @season.add(row.season) }
+}
+
+// A student's place on a team. Its key is the student and the season, so nobody is on two teams
+// that dig the same site.
+pub data Place { team: Text }
+pub data PlaceIndexes { team: store.Index<Text> }
+
+pub PlaceIndexes is store.Indexes<(Text, Text), Place> {
+  fn add_keys(edit self, _key: (Text, Text), row: Place) { @team.add(row.team) }
+}
+
 pub type State {
   pub seasons: store.Table<Text, Season, store.InMemory, SeasonIndexes> = store.Table(),
+  pub teams: store.Table<Text, Team, store.InMemory, TeamIndexes> = store.Table(),
+  pub places: store.Table<(Text, Text), Place, store.InMemory, PlaceIndexes> = store.Table(),
 }
 
 pub State is store.Tables
 
 pub const database = saved_state.Database<State>.new()
 
+pub fn State.season_of(self, team: Team) -> Season {
+  @seasons.get(team.season) else panic("a team's season is never removed")
+}
+
 pub State is saved_state.Stored {
   keeps_members = true
 
   fn rules(before: State, after: State, edit tx: Tx) {
     // A new table won't compile until it's listed here.
-    State { seasons: _ } = after
+    State { seasons: _, teams: _, places: _ } = after
 
     guard_seasons(before, after, edit tx)
+    guard_teams(before, after, edit tx)
   }
 }
 
@@ -41,4 +64,38 @@ fn guard_seasons(before: State, after: State, edit tx: Tx) {
     after.seasons.count_by(it => it.instructor, tx.user_id) <= 1_000,
     message: "You have too many seasons.",
   )
+}
+
+fn guard_teams(before: State, after: State, edit tx: Tx) {
+  teams_by_instructor = after.teams.all_changes(before.teams, (_, was, now) => {
+    was is none and now is some(team) and after.is_run_by(team.season, tx.user_id)
+  })
+
+  tx.guard_rule("only the instructor adds a team, and it stays", teams_by_instructor)
+
+  places_by_instructor = after.places.all_changes(before.places, ((_, season_id), _, _) => {
+    after.is_run_by(season_id, tx.user_id)
+  })
+
+  tx.guard_rule("only the instructor says who is on a team", places_by_instructor)
+
+  few_teams = after.teams.all_new_values(
+    before.teams,
+    team => team.season,
+    id => { after.teams.count_by(it => it.season, id) <= 100 },
+  )
+
+  tx.guard_rule("a season has at most 100 teams", few_teams, message: "This season is full.")
+
+  few_places = after.places.all_new_values(
+    before.places,
+    place => place.team,
+    id => { after.places.count_by(it => it.team, id) <= 100 },
+  )
+
+  tx.guard_rule("a team has at most 100 students", few_places, message: "This team is full.")
+}
+
+fn State.is_run_by(self, season_id: Str, user_id: Str) -> Bool {
+  @seasons.get(season_id)?.instructor == user_id
 }

@@ -6,10 +6,20 @@ fn add_season(edit state: State, id: Str) {
   state.seasons.put(id, Season { instructor: "ida", name: "Spring", terms: Terms {} })
 }
 
-// Ida runs the season "spring".
+fn add_team(edit state: State, id: Str) {
+  state.teams.put(id, Team { season: "spring", name: "Trowels" })
+}
+
+fn add_to_red(edit state: State, student: Str) {
+  state.places.put((student, "spring"), Place { team: "red" })
+}
+
+// Ida runs the season "spring", in which Ann is on the team "red".
 fn spring() -> State {
   var state = State {}
   add_season(edit state, "spring")
+  add_team(edit state, "red")
+  add_to_red(edit state, "ann")
   state
 }
 
@@ -29,4 +39,19 @@ test "only its instructor changes a season" {
 test "an instructor has at most 1,000 seasons" {
   expect spring().allows("ida", state => for i in 1..1_000 { add_season(edit state, "{i}") })
   expect not spring().allows("ida", state => for i in 0..1_000 { add_season(edit state, "{i}") })
+}
+
+test "only the instructor adds teams and says who is on them" {
+  user = each("ida", "ann")
+  expect spring().allows(user, state => add_team(edit state, "blue")) == (user == "ida")
+  expect spring().allows(user, state => add_to_red(edit state, "bo")) == (user == "ida")
+  expect not spring().allows(user, state => state.teams.remove("red"))
+}
+
+test "a season has at most 100 teams, of at most 100 students" {
+  count = each(100, 101)
+  fits = count == 100
+  expect spring().allows("ida", state => for i in 1..count { add_team(edit state, "{i}") }) == fits
+  expect spring().allows("ida", state => for i in 1..count { add_to_red(edit state, "{i}") })
+    == fits
 }

@@ -1,0 +1,48 @@
+import server/scenarios
+import ../scenes { admin, appoint, open_season, with_server }
+
+with scenarios
+
+test "a student finds their season and their team, and no other" {
+  with_server(() => {
+    class = open_season(admin())
+    other_class = open_season(class.instructor)
+    (ann, bo) = (class.add_player("ann"), class.add_player("bo"))
+    _ = class.enroll("cy", ann.path)
+
+    seasons = ann.client.get("/seasons")
+    expect seasons.int_at("seasons.size") == 1
+    expect "/teams/{seasons.text_at("seasons.0.your_team")}" == ann.path
+    expect ann.get("").json_at("members") == `["ann","cy"]`
+    expect ann.client.get(bo.path).status() == 404
+    expect ann.client.get(other_class.path).status() == 404
+    expect class.instructor.get("{class.path}/teams").int_at("teams.size") == 2
+  })
+}
+
+test "a student is on one team at a time, and only the instructor moves them" {
+  with_server(() => {
+    class = open_season(admin())
+    (ann, bo) = (class.add_player("ann"), class.add_player("bo"))
+    expect class.instructor.put("{bo.path}/members/ann", "").text_at("error") == "on_another_team"
+    expect class.instructor.put("{bo.path}/members/lab", "").text_at("error") == "is_instructor"
+    expect class.instructor.delete("{bo.path}/members/ann").status() == 404
+    expect ann.client.delete("{ann.path}/members/ann").status() == 403
+
+    expect class.instructor.delete("{ann.path}/members/ann").status() == 204
+    expect ann.get("").status() == 404
+    expect class.instructor.put("{bo.path}/members/ann", "").status() == 204
+  })
+}
+
+test "a season is run only by its own instructor, until they're dismissed" {
+  with_server(() => {
+    class = open_season(appoint("ida"))
+    ann = class.add_player("ann")
+    expect appoint("jo").post("{class.path}/teams", `{"name":"Spies"}`).status() == 404
+
+    expect admin().put("/accounts/ida/role", `{"role":"student"}`).status() == 204
+    expect class.instructor.get(ann.path).status() == 404
+    expect class.instructor.get("/seasons").int_at("seasons.size") == 0
+  })
+}
