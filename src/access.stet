@@ -3,7 +3,7 @@
 import error
 import server/http { SignedIn, Staff }
 import ./game/season { Season }
-import ./state { State, Team }
+import ./state { HiddenSite, State, Team }
 
 // The ranks of accounts. Each includes those below it.
 pub const student_role = 0
@@ -41,6 +41,19 @@ pub fn season_to_run(state: State, caller: SignedIn<Text>, id: Str) -> Season {
   season = season_to_view(state, caller, id)
   if not is_instructor(caller, season) { fail error.forbidden("Only the instructor may do that.") }
   season
+}
+
+pub fn site_to_reveal(state: State, caller: SignedIn<Text>, season_id: Str) -> HiddenSite {
+  claim if succeeds {
+    state.seasons.row(season_id) is some(row) and (row.is_closed or row.instructor == caller.id)
+  }
+
+  season = season_to_view(state, caller, season_id)
+  if not season.is_closed and not is_instructor(caller, season) {
+    fail error.forbidden("That's hidden until the season is closed.", code: "still_hidden")
+  }
+
+  state.hidden_site(season_id)
 }
 
 // A team's work is seen by its students and their instructor.

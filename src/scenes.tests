@@ -29,6 +29,15 @@ pub fn open_season(take instructor: TestClient, body: Str = `{"name":"Spring"}`)
   Class { instructor, path }
 }
 
+pub fn Class.pass_days(self, count: Int) {
+  for _ in 0..count {
+    tomorrow = json.object().put("day", @instructor.get(@path).int_at("day") + 1).finish()
+    expect @instructor.put("{@path}/day", tomorrow).status() == 200
+  }
+}
+
+pub fn Class.close(self) { expect @instructor.post("{@path}/close", "").status() == 200 }
+
 // A student, and the path of their team's routes.
 pub data Player { client: TestClient, path: Text }
 

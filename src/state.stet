@@ -2,13 +2,19 @@
 // before its response is sent.
 import server/saved_state { Tx }
 import server/store
+import ./game/formation { Plan, Seed }
 import ./game/season { Name, Season }
+import ./game/site { Site }
 
 pub data SeasonIndexes { instructor: store.Index<Text> }
 
 pub SeasonIndexes is store.Indexes<Text, Season> {
   fn add_keys(edit self, _id: Text, row: Season) { @instructor.add(row.instructor) }
 }
+
+// The site is saved along with its seed, so that a new way of building sites can't change the
+// ground under a season that has begun.
+pub data HiddenSite { plan: Plan, seed: Seed, site: Site }
 
 pub data Team { season: Text, name: Name }
 pub data TeamIndexes { season: store.Index<Text> }
@@ -28,6 +34,7 @@ pub PlaceIndexes is store.Indexes<(Text, Text), Place> {
 
 pub type State {
   pub seasons: store.Table<Text, Season, store.InMemory, SeasonIndexes> = store.Table(),
+  pub sites: store.Table<Text, HiddenSite> = store.Table(),  // by season
   pub teams: store.Table<Text, Team, store.InMemory, TeamIndexes> = store.Table(),
   pub places: store.Table<(Text, Text), Place, store.InMemory, PlaceIndexes> = store.Table(),
 }
@@ -40,12 +47,17 @@ pub fn State.season_of(self, team: Team) -> Season {
   @seasons.get(team.season) else panic("a team's season is never removed")
 }
 
+// package.stet lists the modules that may call this.
+pub fn State.hidden_site(self, season_id: Str) -> HiddenSite {
+  @sites.get(season_id) else panic("every season has a site")
+}
+
 pub State is saved_state.Stored {
   keeps_members = true
 
   fn rules(before: State, after: State, edit tx: Tx) {
     // A new table won't compile until it's listed here.
-    State { seasons: _, teams: _, places: _ } = after
+    State { seasons: _, sites: _, teams: _, places: _ } = after
 
     guard_seasons(before, after, edit tx)
     guard_teams(before, after, edit tx)
@@ -58,6 +70,20 @@ fn guard_seasons(before: State, after: State, edit tx: Tx) {
   })
 
   tx.guard_rule("only its instructor changes a season", by_instructor)
+
+  goes_forward = after.seasons.all_changes(before.seasons, (_, was, now) => {
+    earlier = was else return true
+    not earlier.is_closed
+      and now is some(later)
+      and later.day >= earlier.day
+      and later.terms == earlier.terms
+  })
+
+  tx.guard_rule("a season keeps its terms, and never goes back or reopens", goes_forward)
+  tx.guard_rule(
+    "a site's history never changes",
+    after.sites.all_old_rows(before.sites, _ => false),
+  )
 
   tx.guard_rule(
     "an instructor has at most 1,000 seasons",

@@ -6,6 +6,18 @@ fn add_season(edit state: State, id: Str) {
   state.seasons.put(id, Season { instructor: "ida", name: "Spring", terms: Terms {} })
 }
 
+fn add_site(edit state: State, seed: Seed) {
+  state.sites.put("spring", HiddenSite {
+    plan: Plan {},
+    seed,
+    site: formation.build(Plan {}, seed),
+  })
+}
+
+fn State.edit_spring(edit self, change: fn(edit Season)) {
+  expect @seasons.update("spring", change)
+}
+
 fn add_team(edit state: State, id: Str) {
   state.teams.put(id, Team { season: "spring", name: "Trowels" })
 }
@@ -18,8 +30,15 @@ fn add_to_red(edit state: State, student: Str) {
 fn spring() -> State {
   var state = State {}
   add_season(edit state, "spring")
+  add_site(edit state, 1)
   add_team(edit state, "red")
   add_to_red(edit state, "ann")
+  state
+}
+
+fn closed_spring() -> State {
+  var state = spring()
+  state.edit_spring(season => season.is_closed = true)
   state
 }
 
@@ -54,4 +73,13 @@ test "a season has at most 100 teams, of at most 100 students" {
   expect spring().allows("ida", state => for i in 1..count { add_team(edit state, "{i}") }) == fits
   expect spring().allows("ida", state => for i in 1..count { add_to_red(edit state, "{i}") })
     == fits
+}
+
+test "a season keeps its terms and its site, and never goes back or reopens" {
+  expect spring().allows("ida", state => state.edit_spring(season => season.day = 2))
+  expect not spring().allows("ann", state => state.edit_spring(season => season.day = 2))
+  expect not spring().allows("ida", state => state.edit_spring(season => season.day = 0))
+  expect not spring().allows("ida", state => state.edit_spring(season => season.terms.tubes = 1))
+  expect not spring().allows("ida", state => add_site(edit state, 2))
+  expect not closed_spring().allows("ida", state => add_season(edit state, "spring"))
 }

@@ -1,5 +1,6 @@
 // A season is one game: an instructor, the terms that every team plays by, and a calendar.
 import json { Json }
+import ./refusal { Refusal }
 
 pub type Name = Text where not it.is_blank() and it.size <= 200, "must have 1 to 200 bytes"
 
@@ -16,4 +17,24 @@ pub data Terms is Json {
   lab_days: Days = 3,
 }
 
-pub data Season { instructor: Text, name: Name, terms: Terms }
+// Days go on after the last field day, so that results can arrive and teams can write up.
+pub data Season {
+  instructor: Text,
+  name: Name,
+  terms: Terms,
+  day: Int = 1,
+  is_closed: Bool = false,
+}
+
+pub fn Season.check_open(self) {
+  claim fails == @is_closed
+
+  if @is_closed { fail Refusal.season_closed }
+}
+
+// The instructor names the new day, so that asking twice doesn't cost the teams a second one.
+pub fn Season.begin_day(edit self, day: Int) {
+  @check_open()
+  if day != @day and day != @day + 1 { fail Refusal.not_tomorrow }
+  @day = day
+}

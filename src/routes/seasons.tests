@@ -1,5 +1,5 @@
 import server/scenarios { anonymous }
-import ../scenes { admin, sign_up, with_server }
+import ../scenes { Class, admin, open_season, sign_up, with_server }
 
 with scenarios
 
@@ -18,5 +18,49 @@ test "terms that are left out take their defaults, and those out of range are re
     expect opened.int_at("terms.tubes") == 4 and opened.int_at("terms.lab_days") == 3
     expect lab.post("/seasons", `{"name":"Spring","terms":{"lab_days":0}}`).status() == 400
     expect lab.post("/seasons", `{"name":" "}`).status() == 400
+  })
+}
+
+test "the instructor begins each day once, until the season is closed" {
+  with_server(() => {
+    class = open_season(admin())
+    day = "{class.path}/day"
+    expect class.add_player("ann").client.put(day, `{"day":2}`).status() == 403
+    for _ in 0..2 {
+      expect class.instructor.put(day, `{"day":2}`).int_at("day") == 2
+    }
+
+    for body in [`{"day":1}`, `{"day":4}`] {
+      expect class.instructor.put(day, body).text_at("error") == "not_tomorrow"
+    }
+
+    for _ in 0..2 { class.close() }
+    expect class.instructor.put(day, `{"day":3}`).text_at("error") == "season_closed"
+  })
+}
+
+test "students see the true history only once the season is closed" {
+  with_server(() => {
+    class = open_season(admin())
+    (ann, history) = (class.add_player("ann").client, "{class.path}/history")
+    truth = class.instructor.get(history).json_at("oldest_first")
+    expect ann.get(history).text_at("error") == "still_hidden"
+    expect ann.post("{class.path}/close", "").status() == 403
+
+    class.close()
+    expect ann.get(history).json_at("oldest_first") == truth
+    expect sign_up("bo").get(history).status() == 404
+  })
+}
+
+fn history_of(class: Class) -> scenarios.Reply { class.instructor.get("{class.path}/history") }
+
+test "each season has a new site, unless it's given an earlier one's seed" {
+  with_server(() => {
+    lab = admin()
+    first = history_of(open_season(lab))
+    again = json.object().put("name", "Fall").put("seed", first.int_at("seed")).finish()
+    expect history_of(open_season(lab, again)).body == first.body
+    expect history_of(open_season(lab)).json_at("oldest_first") != first.json_at("oldest_first")
   })
 }
