@@ -32,6 +32,11 @@ pub fn Season.check_open(self) {
   if @is_closed { fail Refusal.season_closed }
 }
 
+pub fn Season.check_field_day(self) {
+  @check_open()
+  if @day > @terms.field_days { fail Refusal.fieldwork_over }
+}
+
 // The instructor names the new day, so that asking twice doesn't cost the teams a second one.
 pub fn Season.begin_day(edit self, day: Int) {
   @check_open()

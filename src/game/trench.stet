@@ -1,0 +1,91 @@
+// One team's excavation of its own copy of the site. A Trench records only what the team has
+// uncovered, so whatever is worked out from one can't depend on soil that's still buried.
+import server/store
+import ./refusal { Refusal }
+import ./season { Season }
+import ./site { Layer, Material, Site, Soil }
+import ./square { Square }
+
+// What a team sees of soil that it has uncovered. `level` counts the soils that lay above it.
+pub data Face { level: Int, layer: Layer, material: Material, thickness_cm: Int, uncovered_on: Int }
+
+pub type Surface = soil(Face) | bedrock
+
+// `beneath` is none where the soil lay on bedrock.
+pub data Dig { day: Int, square: Square, removed: Face, beneath: Layer? }
+
+pub type Trench { pub readonly surface: Map<Square, Surface>, pub readonly digs: List<Dig> = [] }
+  // Soil that has been removed is never at the surface again.
+  claim every dig in @digs {
+    if @surface.get(dig.square) is some(:soil(face)) { face.level > dig.removed.level }
+  }
+  // No dig is ever undone.
+  claim every method {
+    every dig in old @digs { @digs.has(dig) }
+  }
+
+pub Trench is store.Row
+
+pub fn Trench.new(site: Site) -> Trench {
+  Trench { surface: Map.of(site.stacks.keys(), square => (square, uncover(site, square, 0, 1))) }
+}
+
+fn uncover(site: Site, square: Square, level: Int, day: Int) -> Surface {
+  Soil { event, thickness_cm, .. } = site.soil(square, level) else return :bedrock
+  :soil(Face {
+    level,
+    layer: event.layer,
+    material: event.material,
+    thickness_cm,
+    uncovered_on: day,
+  })
+}
+
+pub fn Surface.face(self) -> Face? {
+  if self is :soil(face) { face } else { none }
+}
+
+pub fn Trench.has_removed(self, square: Square, level: Int) -> Bool {
+  @digs.any(dig => dig.square == square and dig.removed.level == level)
+}
+
+pub fn Trench.digs_left(self, season: Season) -> Int {
+  if season.is_closed or season.day > season.terms.field_days { return 0 }
+  season.terms.digs_per_day - @digs.count(dig => dig.day == season.day)
+}
+
+// A move names the layer that it means, so that when two teammates ask for the same dig, the second
+// doesn't destroy a layer that neither has looked at.
+fn Trench.reach(self, square: Square, layer: Layer) -> Face {
+  surface = @surface.get(square) else fail Refusal.outside_site
+  if surface is :soil(face) and face.layer == layer { return face }
+  was_removed = @digs.any(dig => dig.square == square and dig.removed.layer == layer)
+  fail if was_removed { Refusal.soil_removed } else { Refusal.not_at_surface }
+}
+
+// Removes the top layer from one square.
+pub fn Trench.dig(edit self, season: Season, site: Site, square: Square, layer: Layer) {
+  claim if fails { identical(self, old self) }
+  claim if succeeds {
+    @digs.last() is some(dig)
+      and @digs == old @digs + [dig]
+      and dig.day == season.day
+      and dig.square == square
+      and dig.removed.layer == layer
+      and not (old self).has_removed(square, dig.removed.level)
+      and dig.beneath == site.soil(square, dig.removed.level + 1)?.event.layer
+  }
+
+  claim if succeeds {
+    @digs.count(dig => dig.day == season.day) <= season.terms.digs_per_day
+      and season.day <= season.terms.field_days
+      and not season.is_closed
+  }
+
+  season.check_field_day()
+  removed = @reach(square, layer)
+  if @digs_left(season) <= 0 { fail Refusal.no_digs_left }
+  uncovered = uncover(site, square, removed.level + 1, season.day)
+  @digs.push(Dig { day: season.day, square, removed, beneath: uncovered.face()?.layer })
+  @surface[square] = uncovered
+}
