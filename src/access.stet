@@ -58,6 +58,12 @@ pub fn site_to_reveal(state: State, caller: SignedIn<Text>, season_id: Str) -> H
 
 // A team's work is seen by its students and their instructor.
 pub fn team_to_view(state: State, caller: SignedIn<Text>, id: Str) -> Team {
+  claim if succeeds {
+    state.teams.row(id) is some(row)
+      and (state.places.row((caller.id, row.season))?.team == id
+        or state.seasons.row(row.season)?.instructor == caller.id)
+  }
+
   team = error.found(state.teams.get(id))
   is_member = own_team(state, caller, team.season) == id
   if is_member or is_instructor(caller, state.season_of(team)) { return team }
@@ -67,5 +73,14 @@ pub fn team_to_view(state: State, caller: SignedIn<Text>, id: Str) -> Team {
 pub fn team_to_run(state: State, caller: SignedIn<Text>, id: Str) -> Team {
   team = team_to_view(state, caller, id)
   _ = season_to_run(state, caller, team.season)
+  team
+}
+
+pub fn team_to_play(state: State, caller: SignedIn<Text>, id: Str) -> Team {
+  team = team_to_view(state, caller, id)
+  if own_team(state, caller, team.season) != id {
+    fail error.forbidden("Only the team may do that.")
+  }
+
   team
 }

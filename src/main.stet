@@ -15,12 +15,14 @@ import ./access
 import ./routes/accounts
 import ./routes/seasons
 import ./routes/teams
+import ./routes/trenches
 import ./state { database }
 
 fn add_routes(edit router: http.Router<Text>) {
   accounts.add_routes(edit router)
   seasons.add_routes(edit router)
   teams.add_routes(edit router)
+  trenches.add_routes(edit router)
   router.health("/healthz", () => true)
 }
 

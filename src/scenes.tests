@@ -29,6 +29,19 @@ pub fn open_season(take instructor: TestClient, body: Str = `{"name":"Spring"}`)
   Class { instructor, path }
 }
 
+// Opens a season on a site that the tests know. From the top down, its square E1 has:
+//
+//     964  flood sand   6 cm  1,367 years old
+//     198  flood sand  24 cm  1,733 years old, but it seems 1,323 years older
+//     703  flood sand   6 cm  1,824 years old
+//     460  flood sand   7 cm  2,296 years old, but it seems 1,855 years older
+//     543  clay         7 cm  2,910 years old
+//
+// A1 begins with 24 cm of the flood sand 419, which is 911 years old and lies on 964.
+pub fn known_season(take instructor: TestClient) -> Class {
+  open_season(instructor, `{"name":"Spring","seed":2}`)
+}
+
 pub fn Class.pass_days(self, count: Int) {
   for _ in 0..count {
     tomorrow = json.object().put("day", @instructor.get(@path).int_at("day") + 1).finish()
@@ -54,3 +67,13 @@ pub fn Class.enroll(self, name: Str, team_path: Str) -> Player {
 }
 
 pub fn Player.get(self, route: Str) -> Reply { @client.get("{@path}{route}") }
+
+pub fn Player.post(self, route: Str, body: Str = "") -> Reply {
+  @client.post("{@path}{route}", body)
+}
+
+pub fn target(square: Str, layer: Int) -> Text {
+  json.object().put("square", square).put("layer", layer).finish()
+}
+
+pub fn Player.dig(self, square: Str, layer: Int) -> Reply { @post("/digs", target(square, layer)) }

@@ -5,6 +5,7 @@ import server/store
 import ./game/formation { Plan, Seed }
 import ./game/season { Name, Season }
 import ./game/site { Site }
+import ./game/trench { Trench }
 
 pub data SeasonIndexes { instructor: store.Index<Text> }
 
@@ -37,6 +38,7 @@ pub type State {
   pub sites: store.Table<Text, HiddenSite> = store.Table(),  // by season
   pub teams: store.Table<Text, Team, store.InMemory, TeamIndexes> = store.Table(),
   pub places: store.Table<(Text, Text), Place, store.InMemory, PlaceIndexes> = store.Table(),
+  pub trenches: store.Table<Text, Trench> = store.Table(),  // by team
 }
 
 pub State is store.Tables
@@ -45,6 +47,10 @@ pub const database = saved_state.Database<State>.new()
 
 pub fn State.season_of(self, team: Team) -> Season {
   @seasons.get(team.season) else panic("a team's season is never removed")
+}
+
+pub fn State.trench_of(self, team_id: Str) -> Trench {
+  @trenches.get(team_id) else panic("every team has a trench")
 }
 
 // package.stet lists the modules that may call this.
@@ -57,10 +63,11 @@ pub State is saved_state.Stored {
 
   fn rules(before: State, after: State, edit tx: Tx) {
     // A new table won't compile until it's listed here.
-    State { seasons: _, sites: _, teams: _, places: _ } = after
+    State { seasons: _, sites: _, teams: _, places: _, trenches: _ } = after
 
     guard_seasons(before, after, edit tx)
     guard_teams(before, after, edit tx)
+    guard_trenches(before, after, edit tx)
   }
 }
 
@@ -120,6 +127,27 @@ fn guard_teams(before: State, after: State, edit tx: Tx) {
   )
 
   tx.guard_rule("a team has at most 100 students", few_places, message: "This team is full.")
+}
+
+fn guard_trenches(before: State, after: State, edit tx: Tx) {
+  by_team = after.trenches.all_changes(before.trenches, (team_id, was, _) => {
+    was is none or before.is_playing(team_id, tx.user_id)
+  })
+
+  tx.guard_rule("only its team changes a trench, while the season is open", by_team)
+
+  // A Trench's claims can't stop a route from saving a fresh one in its place.
+  continues = after.trenches.all_changes(before.trenches, (_, was, now) => {
+    earlier = was else return true
+    now is some(later) and later.continues(earlier)
+  })
+
+  tx.guard_rule("a team's moves are never undone", continues)
+}
+
+fn State.is_playing(self, team_id: Str, user_id: Str) -> Bool {
+  team = @teams.get(team_id) else return false
+  @places.get((user_id, team.season))?.team == team_id and not @season_of(team).is_closed
 }
 
 fn State.is_run_by(self, season_id: Str, user_id: Str) -> Bool {

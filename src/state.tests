@@ -1,5 +1,7 @@
 // These tests break each rule in `State.rules` on purpose. The routes never do, so nothing else
 // would notice if a rule were weakened or removed.
+import ./game/fixtures { a1, new_flood, on_day, small_site }
+import ./game/refusal { Refusal }
 import ./game/season { Terms }
 
 fn add_season(edit state: State, id: Str) {
@@ -20,6 +22,7 @@ fn State.edit_spring(edit self, change: fn(edit Season)) {
 
 fn add_team(edit state: State, id: Str) {
   state.teams.put(id, Team { season: "spring", name: "Trowels" })
+  state.trenches.put(id, Trench(small_site))
 }
 
 fn add_to_red(edit state: State, student: Str) {
@@ -82,4 +85,25 @@ test "a season keeps its terms and its site, and never goes back or reopens" {
   expect not spring().allows("ida", state => state.edit_spring(season => season.terms.tubes = 1))
   expect not spring().allows("ida", state => add_site(edit state, 2))
   expect not closed_spring().allows("ida", state => add_season(edit state, "spring"))
+}
+
+fn State.edit_trench(edit self, move: fn(edit Trench) fails Refusal) {
+  expect @trenches.update("red", move)
+}
+
+fn dig_a1(edit state: State) {
+  state.edit_trench(trench => trench.dig(on_day(1), small_site, a1, new_flood.layer))
+}
+
+test "only its team changes a trench, while the season is open" {
+  expect spring().allows("ann", dig_a1)
+  expect not spring().allows(each("ida", "bo"), dig_a1)
+  expect not closed_spring().allows("ann", dig_a1)
+}
+
+test "soil can't be put back" {
+  var dug = spring()
+  dig_a1(edit dug)
+  expect not dug.allows("ann", state => state.trenches.put("red", Trench(small_site)))
+  expect not dug.allows("ann", state => state.trenches.remove("red"))
 }

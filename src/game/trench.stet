@@ -89,3 +89,8 @@ pub fn Trench.dig(edit self, season: Season, site: Site, square: Square, layer: 
   @digs.push(Dig { day: season.day, square, removed, beneath: uncovered.face()?.layer })
   @surface[square] = uncovered
 }
+
+// Whether this trench still has every move that was made in `earlier`.
+pub fn Trench.continues(self, earlier: Trench) -> Bool {
+  @digs.first_items(earlier.digs.size) == earlier.digs
+}

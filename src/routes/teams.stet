@@ -5,6 +5,7 @@ import server/http { Created, Reply, Request, Response, SignedIn }
 import server/verbs { Verbs }
 import ../access
 import ../game/season { Name }
+import ../game/trench { Trench }
 import ../state { Place, Team, database }
 
 pub fn add_routes(edit router: http.Router<Text>) {
@@ -23,6 +24,7 @@ fn create(caller: SignedIn<Text>, request: Request, id: Str, new: NewTeam) -> Re
     _ = access.season_to_run(state, caller, id)
     team_id = tx.new_id()
     state.teams.insert(team_id, Team { season: id, name: new.name })
+    state.trenches.insert(team_id, Trench(state.hidden_site(id).site))
     Created(TeamSummary { id: team_id, name: new.name }).respond()
   })
 }
