@@ -107,3 +107,21 @@ test "soil can't be put back" {
   expect not dug.allows("ann", state => state.trenches.put("red", Trench(small_site)))
   expect not dug.allows("ann", state => state.trenches.remove("red"))
 }
+
+test "a tube can't be put back, sealed again or called back from the laboratory" {
+  var sampled = spring()
+  sampled.edit_trench(trench => {
+    _ = trench.take_sample(on_day(1), small_site, a1, new_flood.layer)
+  })
+
+  expect not sampled.allows("ann", state => state.trenches.put("red", Trench(small_site)))
+
+  var used = copy sampled
+  is_opened = each(true, false)
+  used.edit_trench(trench => {
+    if is_opened { trench.open_sample(on_day(1), 1) } else { trench.send_sample(on_day(1), 1) }
+  })
+
+  expect sampled.allows("ann", state => state.trenches.put("red", used.trench_of("red")))
+  expect not used.allows("ann", state => state.trenches.put("red", sampled.trench_of("red")))
+}

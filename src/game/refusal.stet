@@ -9,9 +9,17 @@ pub table Refusal | message: error.Sentence {
   soil_removed    | "That soil has been removed for good."
   not_at_surface  | "That layer isn't at the surface of that square."
   no_digs_left    | "Your team has used all of today's digs."
+  no_sand         | "That layer has no sand to date."
+  no_tubes_left   | "Your team has used all of its tubes."
+  no_such_sample  | "Your team has no such sample."
+  already_sent    | "That sample has gone to the laboratory."
+  no_dates_left   | "Your team has used all of its dates."
 }
 
-// Makes a move for a route, and turns a refusal into a 409.
+// Makes a move for a route, and turns a refusal into a 409, or a 404 if its path names nothing.
 pub fn or_conflict<T>(move: fn() -> T fails Refusal) -> T {
-  move() catch refusal { fail error.conflict(refusal.message, code: "{refusal}") }
+  move() catch refusal {
+    status: u16 = if refusal is :no_such_sample { 404 } else { 409 }
+    fail error.new(status, refusal.message, code: "{refusal}")
+  }
 }

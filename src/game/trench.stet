@@ -2,6 +2,7 @@
 // uncovered, so whatever is worked out from one can't depend on soil that's still buried.
 import server/store
 import ./refusal { Refusal }
+import ./sample { Sample }
 import ./season { Season }
 import ./site { Layer, Material, Site, Soil }
 import ./square { Square }
@@ -14,7 +15,11 @@ pub type Surface = soil(Face) | bedrock
 // `beneath` is none where the soil lay on bedrock.
 pub data Dig { day: Int, square: Square, removed: Face, beneath: Layer? }
 
-pub type Trench { pub readonly surface: Map<Square, Surface>, pub readonly digs: List<Dig> = [] }
+pub type Trench {
+  pub readonly surface: Map<Square, Surface>,
+  pub readonly digs: List<Dig> = [],
+  pub readonly samples: List<Sample> = [],
+}
   // Soil that has been removed is never at the surface again.
   claim every dig in @digs {
     if @surface.get(dig.square) is some(:soil(face)) { face.level > dig.removed.level }
@@ -22,6 +27,14 @@ pub type Trench { pub readonly surface: Map<Square, Surface>, pub readonly digs:
   // No dig is ever undone.
   claim every method {
     every dig in old @digs { @digs.has(dig) }
+  }
+  // A sample that has seen light stays that way, and one that has been sent keeps its day.
+  claim every method {
+    every i, was in old @samples {
+      @samples.get(i) is some(now)
+        and (now.has_seen_light or not was.has_seen_light)
+        and (was.due_on is none or now.due_on == was.due_on)
+    }
   }
 
 pub Trench is store.Row
@@ -52,6 +65,12 @@ pub fn Trench.has_removed(self, square: Square, level: Int) -> Bool {
 pub fn Trench.digs_left(self, season: Season) -> Int {
   if season.is_closed or season.day > season.terms.field_days { return 0 }
   season.terms.digs_per_day - @digs.count(dig => dig.day == season.day)
+}
+
+pub fn Trench.tubes_left(self, season: Season) -> Int { season.terms.tubes - @samples.size }
+
+pub fn Trench.dates_left(self, season: Season) -> Int {
+  season.terms.dates - @samples.count(sample => sample.due_on is not none)
 }
 
 // A move names the layer that it means, so that when two teammates ask for the same dig, the second
@@ -90,7 +109,62 @@ pub fn Trench.dig(edit self, season: Season, site: Site, square: Square, layer: 
   @surface[square] = uncovered
 }
 
+// Drives a tube into the top layer of one square, and returns the sample's number.
+pub fn Trench.take_sample(
+  edit self,
+  season: Season,
+  site: Site,
+  square: Square,
+  layer: Layer,
+) -> Int {
+  claim if fails { identical(self, old self) }
+  claim if succeeds {
+    @samples.last() is some(taken)
+      and @samples == old @samples + [taken]
+      and taken.square == square
+      and not @has_removed(square, taken.level)
+      and site.soil(square, taken.level)?.event.layer == taken.layer()
+      and @samples.size <= season.terms.tubes
+  }
+
+  season.check_field_day()
+  face = @reach(square, layer)
+  if not face.material.has_sand { fail Refusal.no_sand }
+  if @tubes_left(season) <= 0 { fail Refusal.no_tubes_left }
+  soil = site.soil(square, face.level) else panic("a trench's surface is soil of its own site")
+  @samples.push(Sample(square, face.level, soil, face.uncovered_on, season.day))
+  @samples.size
+}
+
+// Samples are numbered from 1.
+fn Trench.position_of(self, number: Int) -> Int {
+  if not (1 <= number <= @samples.size) { fail Refusal.no_such_sample }
+  number - 1
+}
+
+pub fn Trench.open_sample(edit self, season: Season, number: Int) {
+  claim if succeeds { @samples[number - 1].has_seen_light }
+
+  season.check_open()
+  @samples[@position_of(number)].open()
+}
+
+// The laboratory takes any tube. Whether one is worth a date is for the team to judge.
+pub fn Trench.send_sample(edit self, season: Season, number: Int) {
+  claim if succeeds {
+    @samples[number - 1].due_on is some(due)
+      and due == season.day + season.terms.lab_days
+      and @samples.count(sample => sample.due_on is not none) <= season.terms.dates
+  }
+
+  season.check_open()
+  position = @position_of(number)
+  if @dates_left(season) <= 0 { fail Refusal.no_dates_left }
+  @samples[position].send(due_on: season.day + season.terms.lab_days)
+}
+
 // Whether this trench still has every move that was made in `earlier`.
 pub fn Trench.continues(self, earlier: Trench) -> Bool {
   @digs.first_items(earlier.digs.size) == earlier.digs
+    and every i, was in earlier.samples { @samples.get(i) is some(now) and now.continues(was) }
 }

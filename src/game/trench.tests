@@ -32,3 +32,37 @@ test "a team has a few digs on each field day, and can't save them up" {
   expect trench.digs_left(on_day(10)) == 2 and trench.digs_left(on_day(11)) == 0
   expect trench.remove(c1, pit, day: 11) fails :fieldwork_over
 }
+
+fn Trench.fill_tube(edit self, square: Square, event: Event, day: Int = 1) -> Int {
+  @take_sample(on_day(day), small_site, square, event.layer)
+}
+
+test "removed soil can't be sampled, but the same layer in another square can" {
+  var trench = Trench(small_site)
+  for event in [floor, old_flood] { trench.remove(b1, event) }
+  expect trench.fill_tube(b1, old_flood) fails :soil_removed
+  expect trench.fill_tube(c1, old_flood) fails :not_at_surface
+
+  trench.remove(c1, pit)
+  expect trench.fill_tube(c1, old_flood) == 1
+}
+
+test "light works into a layer only from the day that it's uncovered" {
+  var trench = Trench(small_site)
+  expect trench.fill_tube(b1, floor) fails :no_sand
+  trench.remove(b1, floor, day: 4)
+  for day in [9, 10] { _ = trench.fill_tube(b1, old_flood, day) }
+  expect trench.samples.map(sample => sample.has_seen_light) == [false, true]
+  expect trench.fill_tube(b1, old_flood, day: 11) fails :fieldwork_over
+}
+
+test "a team runs out of tubes and of dates, and can send a tube after the fieldwork" {
+  var trench = Trench(small_site)
+  for number in 1..=10 { expect trench.fill_tube(a1, new_flood) == number }
+  expect trench.fill_tube(a1, new_flood) fails :no_tubes_left
+  expect trench.send_sample(on_day(1), each(Int.min_value(), 0, 11)) fails :no_such_sample
+
+  for number in 1..=5 { trench.send_sample(on_day(11), number) }
+  expect trench.samples[0].due_on == 14
+  expect trench.send_sample(on_day(11), 6) fails :no_dates_left
+}

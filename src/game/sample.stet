@@ -1,0 +1,81 @@
+// A tube of sand, and what the laboratory makes of it. Luminescence dating measures how long ago
+// the sand last saw light, which is its layer's age only if it saw plenty then, and has seen none
+// since.
+import server/store
+import ./refusal { Refusal }
+import ./site { LabError, Layer, Material, Soil }
+import ./square { Square }
+
+pub data AgeRange { youngest: Int, oldest: Int }
+
+pub spec fn AgeRange.holds(self, age: Int) -> Bool { @youngest <= age <= @oldest }
+
+pub type Report = dated(AgeRange) | exposed_to_light
+
+// How the sand looks in an open tube. Mixed sand has lumps of older soil, and dates too old.
+pub type Grains = clean | mixed
+
+pub type Sample {
+  pub readonly square: Square,
+  pub readonly level: Int,
+  pub readonly taken_on: Int,
+  pub readonly has_seen_light: Bool,
+  pub readonly grains: Grains? = none,  // It's none until the tube is opened.
+  pub readonly due_on: Int? = none,     // It's none until the tube is sent.
+  soil: Soil,                           // This has the true age, so it stays private.
+}
+  claim @grains is none or @has_seen_light
+
+pub Sample is store.Row
+
+// Sun, rain and boots work daylight further into a surface for each day that it lies open.
+pub fn lit_depth_cm(days_open: Int) -> Int { 3 + 2 * days_open }
+
+pub fn Sample.new(square: Square, level: Int, soil: Soil, uncovered_on: Int, day: Int) -> Sample {
+  has_seen_light = soil.thickness_cm <= lit_depth_cm(day - uncovered_on)
+  Sample { square, level, taken_on: day, has_seen_light, soil }
+}
+
+pub fn Sample.layer(self) -> Layer { @soil.event.layer }
+
+pub fn Sample.material(self) -> Material { @soil.event.material }
+
+pub fn Sample.open(edit self) {
+  if @due_on is not none { fail Refusal.already_sent }
+  @grains = if @soil.event.inherited_years == 0 { :clean } else { :mixed }
+  @has_seen_light = true
+}
+
+pub fn Sample.send(edit self, due_on: Int) {
+  if @due_on is not none { fail Refusal.already_sent }
+  @due_on = due_on
+}
+
+// Returns none until the result has come back.
+pub fn Sample.report(self, day: Int) -> Report? {
+  claim (result is not none) == (@due_on is some(due) and due <= day)
+  claim if result is some(report) { (report is :exposed_to_light) == @has_seen_light }
+  claim if result is some(:dated(range)) {
+    range.holds(@soil.event.age + @soil.event.inherited_years)
+  }
+
+  if day < try @due_on { return none }
+  if @has_seen_light { return :exposed_to_light }
+  :dated(measure(@soil.event.age + @soil.event.inherited_years, @soil.lab_error))
+}
+
+// The laboratory quotes 6% either way, rounded outward to decades, which covers its worst error.
+fn measure(years_in_dark: Int, lab_error: LabError) -> AgeRange {
+  thousandths = years_in_dark * (1_000 + lab_error)
+  AgeRange {
+    youngest: (thousandths * 94).floor_div(1_000_000) * 10,
+    oldest: (thousandths * 106).ceil_div(1_000_000) * 10,
+  }
+}
+
+// Whether this is the same tube as `earlier`, with nothing undone.
+pub fn Sample.continues(self, earlier: Sample) -> Bool {
+  (@square, @level, @soil) == (earlier.square, earlier.level, earlier.soil)
+    and (@has_seen_light or not earlier.has_seen_light)
+    and (earlier.due_on is none or @due_on == earlier.due_on)
+}
