@@ -13,6 +13,7 @@ import server/members
 import server/saved_state
 import ./access
 import ./routes/accounts
+import ./routes/samples
 import ./routes/seasons
 import ./routes/teams
 import ./routes/trenches
@@ -23,6 +24,7 @@ fn add_routes(edit router: http.Router<Text>) {
   seasons.add_routes(edit router)
   teams.add_routes(edit router)
   trenches.add_routes(edit router)
+  samples.add_routes(edit router)
   router.health("/healthz", () => true)
 }
 

@@ -77,3 +77,7 @@ pub fn target(square: Str, layer: Int) -> Text {
 }
 
 pub fn Player.dig(self, square: Str, layer: Int) -> Reply { @post("/digs", target(square, layer)) }
+
+pub fn Player.sample(self, square: Str, layer: Int) -> Reply {
+  @post("/samples", target(square, layer))
+}

@@ -1,0 +1,99 @@
+// Taking samples, and sending them to the laboratory.
+import json { Json }
+import server/http { Created, Reply, Request, Response, SignedIn }
+import server/verbs { Verbs }
+import ../access
+import ../game/sample { AgeRange, Grains }
+import ../game/season { Season }
+import ../game/site { Layer, Material }
+import ../game/square { Square }
+import ../game/trench { Trench }
+import ../state { database }
+import ./trenches { Target, make_move }
+
+pub fn add_routes(edit router: http.Router<Text>) {
+  router.write("POST /teams/:id/samples", take_sample)
+  router.read("GET /teams/:id/samples", list)
+  router.write("POST /teams/:id/samples/:number/open", open)
+  router.write("POST /teams/:id/samples/:number/send", send)
+}
+
+// A tube that light reached in the ground looks like any other, until the laboratory reports on it.
+type Status = sealed | opened | at_lab | dated | exposed_to_light
+
+data SampleView is Json {
+  number: Int,
+  square: Square,
+  layer: Layer,
+  material: Material,
+  taken_on: Int,
+  status: Status,
+  grains: Grains?,
+  due_on: Int?,
+  age: AgeRange?,
+}
+
+fn view(trench: Trench, season: Season, number: Int) -> SampleView {
+  claim if result.age is not none {
+    not trench.samples[number - 1].has_seen_light
+      and trench.samples[number - 1].due_on is some(due)
+      and due <= season.day
+  }
+
+  sample = trench.samples[number - 1]
+  report = sample.report(season.day)
+  status: Status = match report {
+    some(:dated(_)) => :dated
+    some(:exposed_to_light) => :exposed_to_light
+    none if sample.due_on is not none => :at_lab
+    none if sample.grains is not none => :opened
+    none => :sealed
+  }
+
+  SampleView {
+    number,
+    square: sample.square,
+    layer: sample.layer(),
+    material: sample.material(),
+    taken_on: sample.taken_on,
+    status,
+    grains: sample.grains,
+    due_on: sample.due_on,
+    age: if report is some(:dated(range)) { range } else { none },
+  }
+}
+
+data SampleList is Json { tubes_left: Int, dates_left: Int, samples: List<SampleView> }
+
+fn list(caller: SignedIn<Text>, request: Request, id: Str) -> SampleList {
+  database.read(request, state => {
+    season = state.season_of(access.team_to_view(state, caller, id))
+    trench = state.trench_of(id)
+    SampleList {
+      tubes_left: trench.tubes_left(season),
+      dates_left: trench.dates_left(season),
+      samples: List.filled_by(trench.samples.size, i => view(trench, season, i + 1)),
+    }
+  })
+}
+
+fn take_sample(caller: SignedIn<Text>, request: Request, id: Str, target: Target) -> Response {
+  make_move(caller, request, id, (trench, season, site) => {
+    number = trench.take_sample(season, site, target.square, target.layer)
+    Created(view(trench, season, number)).respond()
+  })
+}
+
+fn open(caller: SignedIn<Text>, request: Request, id: Str, number: Int) -> Response {
+  make_move(caller, request, id, (trench, season, _) => {
+    trench.open_sample(season, number)
+    http.json_of(200, view(trench, season, number))
+  })
+}
+
+fn send(caller: SignedIn<Text>, request: Request, id: Str, number: Int) -> Response {
+  make_move(caller, request, id, (trench, season, _) => {
+    trench.send_sample(season, number)
+    http.json_of(200, view(trench, season, number))
+  })
+}
