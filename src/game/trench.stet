@@ -1,6 +1,7 @@
 // One team's excavation of its own copy of the site. A Trench records only what the team has
 // uncovered, so whatever is worked out from one can't depend on soil that's still buried.
 import server/store
+import ./layering { Contact }
 import ./refusal { Refusal }
 import ./sample { Sample }
 import ./season { Season }
@@ -161,6 +162,19 @@ pub fn Trench.send_sample(edit self, season: Season, number: Int) {
   position = @position_of(number)
   if @dates_left(season) <= 0 { fail Refusal.no_dates_left }
   @samples[position].send(due_on: season.day + season.terms.lab_days)
+}
+
+pub spec fn Trench.has_seen(self, contact: Contact) -> Bool {
+  any dig in @digs {
+    dig.removed.layer == contact.upper and dig.beneath == contact.lower
+  }
+}
+
+pub fn Trench.contacts(self) -> List<Contact> {
+  claim every contact: Contact { result.has(contact) == @has_seen(contact) }
+
+  seen = @digs.filter_map(dig => Contact { upper: dig.removed.layer, lower: try dig.beneath })
+  Set.of(seen).keys()
 }
 
 // Whether this trench still has every move that was made in `earlier`.

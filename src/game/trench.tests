@@ -66,3 +66,14 @@ test "a team runs out of tubes and of dates, and can send a tube after the field
   expect trench.samples[0].due_on == 14
   expect trench.send_sample(on_day(11), 6) fails :no_dates_left
 }
+
+test "a contact is known only once it's been dug through" {
+  var trench = Trench(small_site)
+  expect trench.contacts().is_empty()
+
+  for event in [floor, old_flood] { trench.remove(b1, event) }
+  expect trench.contacts() == [Contact { upper: floor.layer, lower: old_flood.layer }]
+
+  for event in [new_flood, floor] { trench.remove(a1, event, day: 2) }
+  expect trench.contacts().size == 2
+}
