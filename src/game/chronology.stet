@@ -1,0 +1,146 @@
+// Combines a team's dates with its layering. A layer is at least as old as anything above it, and
+// no older than anything below it.
+import ./layering { Contact, Layering, is_chain }
+import ./sample { AgeRange }
+import ./site { Layer }
+
+// The laboratory's range for one sample.
+pub data Date { sample: Int, layer: Layer, age: AgeRange }
+
+// `upper` dates wholly older than `lower`, though `layers` leads down from the one to the other.
+pub data Contradiction { upper: Date, lower: Date, layers: List<Layer> }
+
+// One end of a layer's range, with the date that sets it and the layers between them, top first.
+pub data Bound { years: Int, date: Date, layers: List<Layer> }
+
+// An end is none if nothing limits it.
+pub data Estimate { layer: Layer, youngest: Bound?, oldest: Bound? }
+
+pub data Chronology { estimates: List<Estimate>, contradictions: List<Contradiction> }
+
+// The service can't tell which side of a contradiction is wrong, so neither narrows any range.
+pub fn combine(contacts: [Contact], dates: [Date], layers: [Layer]) -> Chronology {
+  claim are_contradictions(contacts, dates, result.contradictions)
+  claim result.estimates.map(estimate => estimate.layer) == layers
+  claim every estimate in result.estimates { is_supported(contacts, dates, estimate) }
+
+  layering = Layering(contacts)
+  contradictions = find_contradictions(layering, dates)
+  undisputed = dates.filter(date => {
+    not contradictions.any(found => found.upper == date or found.lower == date)
+  })
+
+  estimates = layers.map(layer => estimate_age(layering, undisputed, layer))
+  Chronology { estimates, contradictions }
+}
+
+fn find_contradictions(layering: Layering, dates: [Date]) -> List<Contradiction> {
+  claim are_contradictions(layering.contacts, dates, result)
+
+  dates.flat_map(upper => dates.filter_map(lower => compare(layering, upper, lower)))
+}
+
+fn compare(layering: Layering, upper: Date, lower: Date) -> Contradiction? {
+  if upper.age.youngest <= lower.age.oldest { return none }
+  Contradiction { upper, lower, layers: try layering.chain(upper.layer, lower.layer) }
+}
+
+fn estimate_age(layering: Layering, dates: [Date], layer: Layer) -> Estimate {
+  claim result.layer == layer and is_supported(layering.contacts, dates, result)
+
+  from_above = dates.filter_map(date => {
+    Bound { years: date.age.youngest, date, layers: try layering.chain(date.layer, layer) }
+  })
+
+  from_below = dates.filter_map(date => {
+    Bound { years: date.age.oldest, date, layers: try layering.chain(layer, date.layer) }
+  })
+
+  Estimate {
+    layer,
+    youngest: from_above.max_by(bound => bound.years),
+    oldest: from_below.min_by(bound => bound.years),
+  }
+}
+
+spec fn clashes(contacts: [Contact], upper: Date, lower: Date, layers: [Layer]) -> Bool {
+  upper.age.youngest > lower.age.oldest and is_chain(contacts, layers, upper.layer, lower.layer)
+}
+
+// Each one that's reported is real, and each pair of dates that clash is reported.
+spec fn are_contradictions(contacts: [Contact], dates: [Date], reported: [Contradiction]) -> Bool {
+  (every found in reported {
+    dates.has(found.upper)
+      and dates.has(found.lower)
+      and clashes(contacts, found.upper, found.lower, found.layers)
+  })
+    and every upper in dates {
+      every lower in dates {
+        every layers: List<Layer> {
+          if clashes(contacts, upper, lower, layers) {
+            any found in reported { found.upper == upper and found.lower == lower }
+          }
+        }
+      }
+    }
+}
+
+// Each end is that of a date which the contacts put on the right side of the layer.
+spec fn is_supported(contacts: [Contact], dates: [Date], estimate: Estimate) -> Bool {
+  (if estimate.youngest is some(Bound { years, date, layers }) {
+    dates.has(date)
+      and years == date.age.youngest
+      and is_chain(contacts, layers, date.layer, estimate.layer)
+  })
+    and if estimate.oldest is some(Bound { years, date, layers }) {
+      dates.has(date)
+        and years == date.age.oldest
+        and is_chain(contacts, layers, estimate.layer, date.layer)
+    }
+}
+
+// Take any ages for the layers that agree with the evidence. We never rule one of them out, or call
+// that evidence contradictory.
+pub proof fn keeps_every_possible_history(
+  contacts: [Contact],
+  dates: [Date],
+  layers: [Layer],
+  ages: Map<Layer, Int>,
+) {
+  require follows_contacts(contacts, ages)
+  require every date in dates { date.age.holds(age_of(ages, date.layer)) }
+
+  claim combine(contacts, dates, layers).contradictions.is_empty()
+  claim every estimate in combine(contacts, dates, layers).estimates {
+    (if estimate.youngest is some(bound) { bound.years <= age_of(ages, estimate.layer) })
+      and if estimate.oldest is some(bound) { age_of(ages, estimate.layer) <= bound.years }
+  }
+
+  prove every chain: List<Layer>, top: Layer, bottom: Layer {
+    if is_chain(contacts, chain, top, bottom) { age_of(ages, top) <= age_of(ages, bottom) }
+  } by {
+    older_down_chain(contacts, ages, chain, top, bottom)
+  }
+}
+
+spec fn age_of(ages: Map<Layer, Int>, layer: Layer) -> Int { ages.get(layer) else 0 }
+
+spec fn follows_contacts(contacts: [Contact], ages: Map<Layer, Int>) -> Bool {
+  every contact in contacts { age_of(ages, contact.upper) <= age_of(ages, contact.lower) }
+}
+
+proof fn older_down_chain(
+  contacts: [Contact],
+  ages: Map<Layer, Int>,
+  chain: [Layer],
+  top: Layer,
+  bottom: Layer,
+) {
+  require follows_contacts(contacts, ages)
+
+  claim if is_chain(contacts, chain, top, bottom) { age_of(ages, top) <= age_of(ages, bottom) }
+
+  if chain.size > 1 {
+    older_down_chain(contacts, ages, chain[..chain.size - 1], top, chain[chain.size - 2])
+  }
+}
