@@ -13,6 +13,7 @@ import server/members
 import server/saved_state
 import ./access
 import ./routes/accounts
+import ./routes/chronologies
 import ./routes/samples
 import ./routes/seasons
 import ./routes/teams
@@ -25,6 +26,7 @@ fn add_routes(edit router: http.Router<Text>) {
   teams.add_routes(edit router)
   trenches.add_routes(edit router)
   samples.add_routes(edit router)
+  chronologies.add_routes(edit router)
   router.health("/healthz", () => true)
 }
 

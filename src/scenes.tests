@@ -81,3 +81,8 @@ pub fn Player.dig(self, square: Str, layer: Int) -> Reply { @post("/digs", targe
 pub fn Player.sample(self, square: Str, layer: Int) -> Reply {
   @post("/samples", target(square, layer))
 }
+
+// Takes a sample and sends it at once.
+pub fn Player.date(self, square: Str, layer: Int) {
+  expect @post("/samples/{@sample(square, layer).int_at("number")}/send").status() == 200
+}

@@ -68,7 +68,11 @@ spec fn clashes(contacts: [Contact], upper: Date, lower: Date, layers: [Layer]) 
 }
 
 // Each one that's reported is real, and each pair of dates that clash is reported.
-spec fn are_contradictions(contacts: [Contact], dates: [Date], reported: [Contradiction]) -> Bool {
+pub spec fn are_contradictions(
+  contacts: [Contact],
+  dates: [Date],
+  reported: [Contradiction],
+) -> Bool {
   (every found in reported {
     dates.has(found.upper)
       and dates.has(found.lower)
@@ -86,7 +90,7 @@ spec fn are_contradictions(contacts: [Contact], dates: [Date], reported: [Contra
 }
 
 // Each end is that of a date which the contacts put on the right side of the layer.
-spec fn is_supported(contacts: [Contact], dates: [Date], estimate: Estimate) -> Bool {
+pub spec fn is_supported(contacts: [Contact], dates: [Date], estimate: Estimate) -> Bool {
   (if estimate.youngest is some(Bound { years, date, layers }) {
     dates.has(date)
       and years == date.age.youngest

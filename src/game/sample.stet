@@ -22,6 +22,7 @@ pub type Sample {
   pub readonly has_seen_light: Bool,
   pub readonly grains: Grains? = none,  // It's none until the tube is opened.
   pub readonly due_on: Int? = none,     // It's none until the tube is sent.
+  pub is_set_aside: Bool = false,       // The team doesn't trust its date.
   soil: Soil,                           // This has the true age, so it stays private.
 }
   claim @grains is none or @has_seen_light

@@ -164,6 +164,17 @@ pub fn Trench.send_sample(edit self, season: Season, number: Int) {
   @samples[position].send(due_on: season.day + season.terms.lab_days)
 }
 
+pub fn Trench.set_aside(edit self, season: Season, number: Int, is_set_aside: Bool) {
+  season.check_open()
+  @samples[@position_of(number)].is_set_aside = is_set_aside
+}
+
+// Every layer that the team has uncovered, in the order of their numbers.
+pub fn Trench.layers(self) -> Map<Layer, Material> {
+  faces = @digs.map(dig => dig.removed) + @surface.filter_map((_, surface) => surface.face())
+  Map.of(faces.sorted_by(face => Int(face.layer)), face => (face.layer, face.material))
+}
+
 pub spec fn Trench.has_seen(self, contact: Contact) -> Bool {
   any dig in @digs {
     dig.removed.layer == contact.upper and dig.beneath == contact.lower

@@ -16,6 +16,8 @@ pub fn add_routes(edit router: http.Router<Text>) {
   router.read("GET /teams/:id/samples", list)
   router.write("POST /teams/:id/samples/:number/open", open)
   router.write("POST /teams/:id/samples/:number/send", send)
+  router.write("PUT /teams/:id/samples/:number/set-aside", set_aside)
+  router.write("DELETE /teams/:id/samples/:number/set-aside", restore)
 }
 
 // A tube that light reached in the ground looks like any other, until the laboratory reports on it.
@@ -31,6 +33,7 @@ data SampleView is Json {
   grains: Grains?,
   due_on: Int?,
   age: AgeRange?,
+  is_set_aside: Bool,
 }
 
 fn view(trench: Trench, season: Season, number: Int) -> SampleView {
@@ -60,6 +63,7 @@ fn view(trench: Trench, season: Season, number: Int) -> SampleView {
     grains: sample.grains,
     due_on: sample.due_on,
     age: if report is some(:dated(range)) { range } else { none },
+    is_set_aside: sample.is_set_aside,
   }
 }
 
@@ -94,6 +98,20 @@ fn open(caller: SignedIn<Text>, request: Request, id: Str, number: Int) -> Respo
 fn send(caller: SignedIn<Text>, request: Request, id: Str, number: Int) -> Response {
   make_move(caller, request, id, (trench, season, _) => {
     trench.send_sample(season, number)
+    http.json_of(200, view(trench, season, number))
+  })
+}
+
+fn set_aside(caller: SignedIn<Text>, request: Request, id: Str, number: Int) -> Response {
+  make_move(caller, request, id, (trench, season, _) => {
+    trench.set_aside(season, number, is_set_aside: true)
+    http.json_of(200, view(trench, season, number))
+  })
+}
+
+fn restore(caller: SignedIn<Text>, request: Request, id: Str, number: Int) -> Response {
+  make_move(caller, request, id, (trench, season, _) => {
+    trench.set_aside(season, number, is_set_aside: false)
     http.json_of(200, view(trench, season, number))
   })
 }

@@ -1,0 +1,36 @@
+// What a team can conclude from its own trench. Nothing here is given the site.
+import ./chronology { Chronology, Date, are_contradictions, is_supported }
+import ./trench { Trench }
+
+pub fn chronology_on(day: Int, trench: Trench) -> Chronology {
+  claim are_contradictions(trench.contacts(), dates_on(day, trench), result.contradictions)
+  claim every estimate in result.estimates {
+    is_supported(trench.contacts(), dates_on(day, trench), estimate)
+  }
+
+  chronology.combine(trench.contacts(), dates_on(day, trench), trench.layers().keys())
+}
+
+// The results that have come back, apart from those that the team has set aside.
+fn dates_on(day: Int, trench: Trench) -> List<Date> {
+  claim every date in result { is_reported(date, day, trench) }
+
+  var dates = List<Date>()
+  for i, sample in trench.samples {
+    invariant every date in dates { is_reported(date, day, trench) }
+
+    if not sample.is_set_aside and sample.report(day) is some(:dated(age)) {
+      dates.push(Date { sample: i + 1, layer: sample.layer(), age })
+    }
+  }
+
+  dates
+}
+
+spec fn is_reported(date: Date, day: Int, trench: Trench) -> Bool {
+  trench.samples.get(date.sample - 1) is some(sample)
+    and not sample.has_seen_light
+    and not sample.is_set_aside
+    and sample.due_on is some(due)
+    and due <= day
+}
