@@ -14,6 +14,7 @@ import server/saved_state
 import ./access
 import ./routes/accounts
 import ./routes/chronologies
+import ./routes/proposals
 import ./routes/samples
 import ./routes/seasons
 import ./routes/teams
@@ -27,6 +28,7 @@ fn add_routes(edit router: http.Router<Text>) {
   trenches.add_routes(edit router)
   samples.add_routes(edit router)
   chronologies.add_routes(edit router)
+  proposals.add_routes(edit router)
   router.health("/healthz", () => true)
 }
 
@@ -38,7 +40,9 @@ pub fn main() {
   system.private_file_modes()  // so that this machine's other users can't read what it saves
   host = settings.host("HOST") else "127.0.0.1"
   port = settings.port("PORT") else 8080
-  http_config = http.Config { max_body: 65_536, staff_role: access.instructor_role }
+
+  // The longest argument fits in a body even if JSON escapes every byte of it.
+  http_config = http.Config { max_body: 131_072, staff_role: access.instructor_role }
 
   // Check the settings first, since opening the data may upgrade it, and that can't be undone.
   http_config.validate(host)

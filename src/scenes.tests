@@ -86,3 +86,8 @@ pub fn Player.sample(self, square: Str, layer: Int) -> Reply {
 pub fn Player.date(self, square: Str, layer: Int) {
   expect @post("/samples/{@sample(square, layer).int_at("number")}/send").status() == 200
 }
+
+pub fn Player.propose(self, take oldest_first: List<Int>) -> Reply {
+  body = json.object().put("oldest_first", oldest_first).put("argument", "So says {@client.name}.")
+  @client.put("{@path}/proposal", body.finish())
+}

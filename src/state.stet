@@ -3,6 +3,7 @@
 import server/saved_state { Tx }
 import server/store
 import ./game/formation { Plan, Seed }
+import ./game/proposal { Proposal }
 import ./game/season { Name, Season }
 import ./game/site { Site }
 import ./game/trench { Trench }
@@ -38,7 +39,8 @@ pub type State {
   pub sites: store.Table<Text, HiddenSite> = store.Table(),  // by season
   pub teams: store.Table<Text, Team, store.InMemory, TeamIndexes> = store.Table(),
   pub places: store.Table<(Text, Text), Place, store.InMemory, PlaceIndexes> = store.Table(),
-  pub trenches: store.Table<Text, Trench> = store.Table(),  // by team
+  pub trenches: store.Table<Text, Trench> = store.Table(),     // by team
+  pub proposals: store.Table<Text, Proposal> = store.Table(),  // by team
 }
 
 pub State is store.Tables
@@ -63,11 +65,12 @@ pub State is saved_state.Stored {
 
   fn rules(before: State, after: State, edit tx: Tx) {
     // A new table won't compile until it's listed here.
-    State { seasons: _, sites: _, teams: _, places: _, trenches: _ } = after
+    State { seasons: _, sites: _, teams: _, places: _, trenches: _, proposals: _ } = after
 
     guard_seasons(before, after, edit tx)
     guard_teams(before, after, edit tx)
     guard_trenches(before, after, edit tx)
+    guard_proposals(before, after, edit tx)
   }
 }
 
@@ -143,6 +146,14 @@ fn guard_trenches(before: State, after: State, edit tx: Tx) {
   })
 
   tx.guard_rule("a team's moves are never undone", continues)
+}
+
+fn guard_proposals(before: State, after: State, edit tx: Tx) {
+  by_team = after.proposals.all_changes(before.proposals, (team_id, _, _) => {
+    before.is_playing(team_id, tx.user_id)
+  })
+
+  tx.guard_rule("only its team changes a proposal, while the season is open", by_team)
 }
 
 fn State.is_playing(self, team_id: Str, user_id: Str) -> Bool {

@@ -125,3 +125,13 @@ test "a tube can't be put back, sealed again or called back from the laboratory"
   expect sampled.allows("ann", state => state.trenches.put("red", used.trench_of("red")))
   expect not used.allows("ann", state => state.trenches.put("red", sampled.trench_of("red")))
 }
+
+fn propose(edit state: State) {
+  state.proposals.put("red", Proposal { oldest_first: [new_flood.layer], argument: "It's on top." })
+}
+
+test "only its team changes a proposal, while the season is open" {
+  expect spring().allows("ann", propose)
+  expect not spring().allows(each("ida", "bo"), propose)
+  expect not closed_spring().allows("ann", propose)
+}

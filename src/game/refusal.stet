@@ -14,6 +14,8 @@ pub table Refusal | message: error.Sentence {
   no_such_sample  | "Your team has no such sample."
   already_sent    | "That sample has gone to the laboratory."
   no_dates_left   | "Your team has used all of its dates."
+  unknown_layer   | "Your team hasn't uncovered one of those layers."
+  repeated_layer  | "A history lists each layer once."
 }
 
 // Makes a move for a route, and turns a refusal into a 409, or a 404 if its path names nothing.

@@ -1,0 +1,33 @@
+// A team's case for the order in which the site was formed.
+import ./layering { Layering }
+import ./refusal { Refusal }
+import ./season { Season }
+import ./site { Layer }
+import ./trench { Trench }
+
+pub type Order = List<Layer> where not it.is_empty(), "must list a layer"
+
+pub type Argument = Text
+  where not it.is_blank() and it.size <= 20_000, "must have 1 to 20,000 bytes"
+
+pub data Proposal { oldest_first: Order, argument: Argument }
+
+// A buried layer is refused in the same way as one that doesn't exist, so guessing finds nothing.
+pub fn Proposal.check_allowed(self, season: Season, trench: Trench) {
+  season.check_open()
+  known = trench.layers()
+  if not @oldest_first.all(layer => known.has(layer)) { fail Refusal.unknown_layer }
+  if Set.of(@oldest_first).size != @oldest_first.size { fail Refusal.repeated_layer }
+}
+
+// For each pair that's in the wrong order by the team's own digging, the chain of layers that shows
+// it, top first.
+pub fn Proposal.against_layering(self, trench: Trench) -> List<List<Layer>> {
+  layering = Layering(trench.contacts())
+  var chains = List<List<Layer>>()
+  for i, earlier in @oldest_first {
+    chains += @oldest_first[i + 1..].filter_map(later => layering.chain(earlier, later))
+  }
+
+  chains
+}

@@ -1,0 +1,21 @@
+import ./fixtures { a1, floor, new_flood, old_flood, on_day, pit, small_site }
+import ./site { Event }
+
+fn proposing(events: [Event]) -> Proposal {
+  Proposal { oldest_first: events.map(event => event.layer), argument: "It looks that way." }
+}
+
+test "a proposal lists only layers that the team has uncovered, once each" {
+  (season, trench) = (on_day(1), Trench(small_site))
+  proposing([floor, pit]).check_allowed(season, trench)
+  expect proposing([old_flood, floor]).check_allowed(season, trench) fails :unknown_layer
+  expect proposing([floor, pit, floor]).check_allowed(season, trench) fails :repeated_layer
+}
+
+test "a wrong order is pointed out only where the team's own digging shows it" {
+  var trench = Trench(small_site)
+  for event in [new_flood, floor] { trench.dig(on_day(1), small_site, a1, event.layer) }
+  expect proposing([pit, old_flood, floor, new_flood]).against_layering(trench).is_empty()
+  expect proposing([new_flood, old_flood]).against_layering(trench) is [chain]
+    and chain == [new_flood.layer, floor.layer, old_flood.layer]
+}
