@@ -7,3 +7,4 @@ limits src/main.stet
   // `including` lets an operator link a subfolder to another disk, which they name in MORE_DATA.
   may edit ($DATA or data) including $MORE_DATA
   only src/access, src/routes/teams, src/routes/trenches may use src/state.State.hidden_site
+  only src/routes/scores, src/routes/seasons may use src/game/site.Site.history

@@ -16,6 +16,7 @@ import ./routes/accounts
 import ./routes/chronologies
 import ./routes/proposals
 import ./routes/samples
+import ./routes/scores
 import ./routes/seasons
 import ./routes/teams
 import ./routes/trenches
@@ -29,6 +30,7 @@ fn add_routes(edit router: http.Router<Text>) {
   samples.add_routes(edit router)
   chronologies.add_routes(edit router)
   proposals.add_routes(edit router)
+  scores.add_routes(edit router)
   router.health("/healthz", () => true)
 }
 

@@ -4,6 +4,7 @@ import server/saved_state { Tx }
 import server/store
 import ./game/formation { Plan, Seed }
 import ./game/proposal { Proposal }
+import ./game/scoring { Score }
 import ./game/season { Name, Season }
 import ./game/site { Site }
 import ./game/trench { Trench }
@@ -41,6 +42,7 @@ pub type State {
   pub places: store.Table<(Text, Text), Place, store.InMemory, PlaceIndexes> = store.Table(),
   pub trenches: store.Table<Text, Trench> = store.Table(),     // by team
   pub proposals: store.Table<Text, Proposal> = store.Table(),  // by team
+  pub scores: store.Table<Text, Score> = store.Table(),        // by team
 }
 
 pub State is store.Tables
@@ -65,7 +67,8 @@ pub State is saved_state.Stored {
 
   fn rules(before: State, after: State, edit tx: Tx) {
     // A new table won't compile until it's listed here.
-    State { seasons: _, sites: _, teams: _, places: _, trenches: _, proposals: _ } = after
+    State { seasons: _, sites: _, teams: _, places: _, trenches: _, proposals: _, scores: _ } =
+      after
 
     guard_seasons(before, after, edit tx)
     guard_teams(before, after, edit tx)
@@ -154,6 +157,12 @@ fn guard_proposals(before: State, after: State, edit tx: Tx) {
   })
 
   tx.guard_rule("only its team changes a proposal, while the season is open", by_team)
+
+  by_instructor = after.scores.all_changes(before.scores, (team_id, _, _) => {
+    before.teams.get(team_id) is some(team) and before.is_run_by(team.season, tx.user_id)
+  })
+
+  tx.guard_rule("only its instructor scores a team", by_instructor)
 }
 
 fn State.is_playing(self, team_id: Str, user_id: Str) -> Bool {

@@ -135,3 +135,8 @@ test "only its team changes a proposal, while the season is open" {
   expect not spring().allows(each("ida", "bo"), propose)
   expect not closed_spring().allows("ann", propose)
 }
+
+test "only its instructor scores a team" {
+  (user, score) = (each("ida", "ann", "jo"), Score { points: 100, comment: "" })
+  expect closed_spring().allows(user, state => state.scores.put("red", score)) == (user == "ida")
+}

@@ -17,7 +17,7 @@ pub fn add_routes(edit router: http.Router<Text>) {
 }
 
 data NewTeam is Json { name: Name }
-data TeamSummary is Json { id: Text, name: Text }
+data TeamSummary is Json { id: Text, name: Text, has_proposal: Bool = false, points: Int? = none }
 
 fn create(caller: SignedIn<Text>, request: Request, id: Str, new: NewTeam) -> Response {
   database.write(request, caller, (state, tx) => {
@@ -34,8 +34,16 @@ data TeamList is Json { teams: List<TeamSummary> }
 fn list(caller: SignedIn<Text>, request: Request, id: Str) -> TeamList {
   database.read(request, state => {
     _ = access.season_to_run(state, caller, id)
-    rows = state.teams.all_with_key(it => it.season, id).to_list()
-    TeamList { teams: rows.map(((team_id, team)) => TeamSummary { id: team_id, name: team.name }) }
+    teams = state.teams.all_with_key(it => it.season, id).to_list().map(((team_id, team)) => {
+      TeamSummary {
+        id: team_id,
+        name: team.name,
+        has_proposal: state.proposals.has(team_id),
+        points: state.scores.get(team_id)?.points,
+      }
+    })
+
+    TeamList { teams }
   })
 }
 

@@ -1,0 +1,49 @@
+import server/scenarios
+import ../scenes { admin, known_season, with_server }
+
+with scenarios
+
+test "only the instructor scores a proposal, and only once it's final" {
+  with_server(() => {
+    class = known_season(admin())
+    (ann, bo) = (class.add_player("ann"), class.add_player("bo"))
+    (path, score) = ("{ann.path}/score", `{"points":70,"comment":"Dig deeper."}`)
+    expect ann.propose([964, 419]).status() == 200
+    expect class.instructor.put(path, score).text_at("error") == "season_open"
+
+    class.close()
+    expect ann.client.put(path, score).status() == 403
+    expect class.instructor.put(path, `{"points":101}`).status() == 400
+    expect class.instructor.put("{bo.path}/score", score).text_at("error") == "no_proposal"
+    expect class.instructor.put(path, score).status() == 204
+
+    expect ann.get("/assessment").json_at("score") == score
+    expect bo.client.get("{ann.path}/assessment").status() == 404
+    teams = class.instructor.get("{class.path}/teams")
+    expect teams.int_at("teams.0.points") == 70 and teams.json_at("teams.1.has_proposal") == "false"
+  })
+}
+
+test "afterward, a team learns how its order did, and which samples were worth taking" {
+  with_server(() => {
+    class = known_season(admin())
+    ann = class.add_player("ann")
+    class.pass_days(2)
+    expect ann.sample("A1", 419).status() == 201
+    ann.date("E1", 964)
+    expect ann.dig("E1", 964).status() == 201
+    ann.date("E1", 198)
+    expect ann.propose([198, 419, 964]).status() == 200
+    expect ann.get("/assessment").text_at("error") == "still_hidden"
+
+    class.close()
+    found = ann.get("/assessment")
+    expect found.json_at("pairs") == `{"right":2,"wrong":1,"missed":63}`
+    for i, verdict in ["sound", "exposed_to_light", "dates_too_old"] {
+      expect found.text_at("samples.{i}.verdict") == verdict
+    }
+
+    expect found.int_at("samples.2.true_age") == 1_733
+    expect found.json_at("samples.0.was_sent") == "false"
+  })
+}
