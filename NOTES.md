@@ -20,3 +20,4 @@
 7. Only our instructor scores our history, and nobody can change it once the answer is out.
 
 ## Other rules
+- An instructor may put any account but their own on one of their teams, without asking its owner.
