@@ -13,11 +13,13 @@ pub fn chronology_on(day: Int, trench: Trench) -> Chronology {
 
 // The results that have come back, apart from those that the team has set aside.
 fn dates_on(day: Int, trench: Trench) -> List<Date> {
-  claim every date in result { is_reported(date, day, trench) }
+  claim every date: Date { result.has(date) == is_in_use(date, day, trench) }
 
   var dates = List<Date>()
   for i, sample in trench.samples {
-    invariant every date in dates { is_reported(date, day, trench) }
+    invariant every date: Date {
+      dates.has(date) == (date.sample <= i and is_in_use(date, day, trench))
+    }
 
     if not sample.is_set_aside and sample.report(day) is some(:dated(age)) {
       dates.push(Date { sample: i + 1, layer: sample.layer(), age })
@@ -27,10 +29,10 @@ fn dates_on(day: Int, trench: Trench) -> List<Date> {
   dates
 }
 
-spec fn is_reported(date: Date, day: Int, trench: Trench) -> Bool {
+spec fn is_in_use(date: Date, day: Int, trench: Trench) -> Bool {
   trench.samples.get(date.sample - 1) is some(sample)
-    and not sample.has_seen_light
     and not sample.is_set_aside
-    and sample.due_on is some(due)
-    and due <= day
+    and sample.layer() == date.layer
+    and sample.report(day) is some(:dated(age))
+    and age == date.age
 }
