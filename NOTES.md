@@ -21,3 +21,22 @@
 
 ## Other rules
 - An instructor may put any account but their own on one of their teams, without asking its owner.
+- A student is on one team in each season. If they're taken off it, its work stays with the team.
+- The admin sees only their own seasons. An instructor who is made a student loses theirs, until
+  they're appointed again.
+- Each square's first surface counts as uncovered on day 1. Unused digs don't carry over.
+- After the last field day, teams can't dig or take samples. They can still open, send and set aside
+  tubes, and revise their proposal, and the instructor goes on beginning days.
+- Asking for the day that it already is does nothing, and nor does closing a closed season.
+- A season can be closed on any day. Results that are still at the laboratory then never arrive.
+- Trying to sample clay is refused, and costs no tube. A tube that has been sent can't be opened.
+- The same layer in the same square always gives the same range, for every team.
+- A contact counts only once the team has dug through it. Layers that lie side by side show nothing.
+- Two ranges that only touch don't contradict each other.
+- A proposal lists only layers that the team has uncovered, once each. It may leave some out, or go
+  against the layering. In the assessment, a pair is missed if either of its layers is left out.
+- An event that later pits removed entirely isn't part of the true history.
+- A score needs a closed season and a proposal. The instructor may revise it.
+- Accounts, seasons and teams are never deleted. An instructor has at most 1,000 seasons, a season
+  100 teams and a team 100 students. A season's or team's name has at most 200 bytes, and an
+  argument or a comment 20,000.
