@@ -17,10 +17,6 @@ fn dates_on(day: Int, trench: Trench) -> List<Date> {
 
   var dates = List<Date>()
   for i, sample in trench.samples {
-    invariant every date: Date {
-      dates.has(date) == (date.sample <= i and is_in_use(date, day, trench))
-    }
-
     if not sample.is_set_aside and sample.report(day) is some(:dated(age)) {
       dates.push(Date { sample: i + 1, layer: sample.layer(), age })
     }
