@@ -3,7 +3,7 @@
 // since.
 import server/store
 import ./refusal { Refusal }
-import ./site { LabError, Layer, Material, Soil }
+import ./site { LabError, Layer, Material, Site, Soil }
 import ./square { Square }
 
 pub data AgeRange { youngest: Int, oldest: Int }
@@ -36,6 +36,9 @@ pub fn Sample.new(square: Square, level: Int, soil: Soil, uncovered_on: Int, day
   has_seen_light = soil.thickness_cm <= lit_depth_cm(day - uncovered_on)
   Sample { square, level, taken_on: day, has_seen_light, soil }
 }
+
+// The tube holds the very soil that the site has in that place, and so has its age.
+pub spec fn Sample.is_from(self, site: Site) -> Bool { site.soil(@square, @level) == @soil }
 
 pub fn Sample.layer(self) -> Layer { @soil.event.layer }
 

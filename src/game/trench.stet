@@ -41,6 +41,8 @@ pub type Trench {
 pub Trench is store.Row
 
 pub fn Trench.new(site: Site) -> Trench {
+  claim result.is_dug_in(site) and result.digs.is_empty() and result.samples.is_empty()
+
   Trench { surface: Map.of(site.stacks.keys(), square => (square, uncover(site, square, 0, 1))) }
 }
 
@@ -61,6 +63,36 @@ pub fn Surface.face(self) -> Face? {
 
 pub fn Trench.has_removed(self, square: Square, level: Int) -> Bool {
   @digs.any(dig => dig.square == square and dig.removed.level == level)
+}
+
+// Each square of the site shows its highest soil that hasn't been removed.
+pub spec fn Trench.is_dug_in(self, site: Site) -> Bool {
+  every square: Square {
+    match @surface.get(square) {
+      some(:soil(face)) => face.is_of(site, square) and @has_uncovered(square, face)
+      some(:bedrock) => site.stacks.get(square) is some(stack) and @has_cleared(square, stack.size)
+      none => not site.stacks.has(square)
+    }
+  }
+}
+
+pub spec fn Face.is_of(self, site: Site, square: Square) -> Bool {
+  site.soil(square, @level) is some(soil)
+    and (@layer, @material, @thickness_cm)
+      == (soil.event.layer, soil.event.material, soil.thickness_cm)
+}
+
+// All of the soil above this level has been removed.
+spec fn Trench.has_cleared(self, square: Square, level: Int) -> Bool {
+  every above in 0..level { @has_removed(square, above) }
+}
+
+// The face has lain open since the soil on it was dug, or since day 1 if there was none.
+spec fn Trench.has_uncovered(self, square: Square, face: Face) -> Bool {
+  if face.level == 0 { return face.uncovered_on == 1 }
+  @has_cleared(square, face.level) and any dig in @digs {
+    dig.square == square and dig.removed.level == face.level - 1 and dig.day == face.uncovered_on
+  }
 }
 
 pub fn Trench.digs_left(self, season: Season) -> Int {
@@ -102,6 +134,8 @@ pub fn Trench.dig(edit self, season: Season, site: Site, square: Square, layer: 
       and not season.is_closed
   }
 
+  claim if (old self).is_dug_in(site) { @is_dug_in(site) }
+
   season.check_field_day()
   removed = @reach(square, layer)
   if @digs_left(season) <= 0 { fail Refusal.no_digs_left }
@@ -126,6 +160,27 @@ pub fn Trench.take_sample(
       and not @has_removed(square, taken.level)
       and site.soil(square, taken.level)?.event.layer == taken.layer()
       and @samples.size <= season.terms.tubes
+      and season.day <= season.terms.field_days
+      and not season.is_closed
+  }
+
+  claim identical(@surface, old @surface) and @digs == old @digs
+
+  // The tube is sealed, and holds the named layer, from soil that nothing still covers. It's
+  // exposed just if light has gone right through that soil, at 3 cm on the first day and 2 on each
+  // after.
+  claim if succeeds and (old self).is_dug_in(site) {
+    @samples.get(result - 1) is some(taken)
+      and result == @samples.size
+      and (taken.taken_on, taken.layer()) == (season.day, layer)
+      and taken.grains is none
+      and taken.due_on is none
+      and not taken.is_set_aside
+      and taken.is_from(site)
+      and @has_cleared(square, taken.level)
+      and @surface.get(square) is some(:soil(face))
+      and taken.level == face.level
+      and taken.has_seen_light == (face.thickness_cm <= 3 + 2 * (season.day - face.uncovered_on))
   }
 
   season.check_field_day()
