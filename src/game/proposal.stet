@@ -14,6 +14,11 @@ pub data Proposal { oldest_first: Order, argument: Argument }
 
 // A buried layer is refused in the same way as one that doesn't exist, so guessing finds nothing.
 pub fn Proposal.check_allowed(self, season: Season, trench: Trench) {
+  claim succeeds
+    == (not season.is_closed
+      and @oldest_first.all_distinct(layer => layer)
+      and every layer in @oldest_first { trench.has_found(layer) })
+
   season.check_open()
   known = trench.layers()
   if not @oldest_first.all(layer => known.has(layer)) { fail Refusal.unknown_layer }

@@ -44,7 +44,13 @@ pub fn Sample.layer(self) -> Layer { @soil.event.layer }
 
 pub fn Sample.material(self) -> Material { @soil.event.material }
 
+pub spec fn Sample.marked(self, is_set_aside: Bool) -> Sample { Sample { ..self, is_set_aside } }
+
 pub fn Sample.open(edit self) {
+  claim if succeeds {
+    @grains is some(seen) and (seen is :mixed) == (@soil.event.inherited_years > 0)
+  }
+
   if @due_on is not none { fail Refusal.already_sent }
   @grains = if @soil.event.inherited_years == 0 { :clean } else { :mixed }
   @has_seen_light = true
@@ -61,6 +67,11 @@ pub fn Sample.report(self, day: Int) -> Report? {
   claim if result is some(report) { (report is :exposed_to_light) == @has_seen_light }
   claim if result is some(:dated(range)) {
     range.holds(@soil.event.age + @soil.event.inherited_years)
+  }
+
+  // A much wider range would hold the age too, but be of no use. The 20 years are for rounding.
+  claim if result is some(:dated(range)) {
+    range.oldest - range.youngest <= (@soil.event.age + @soil.event.inherited_years) * 13 / 100 + 20
   }
 
   if day < try @due_on { return none }

@@ -39,6 +39,9 @@ pub fn Season.check_field_day(self) {
 
 // The instructor names the new day, so that asking twice doesn't cost the teams a second one.
 pub fn Season.begin_day(edit self, day: Int) {
+  claim succeeds == (not @is_closed and 0 <= day - old @day <= 1)
+  claim self == if succeeds { Season { ..old self, day } } else { old self }
+
   @check_open()
   if day != @day and day != @day + 1 { fail Refusal.not_tomorrow }
   @day = day

@@ -106,6 +106,23 @@ pub fn Trench.dates_left(self, season: Season) -> Int {
   season.terms.dates - @samples.count(sample => sample.due_on is not none)
 }
 
+spec fn Trench.may_dig(self, season: Season, square: Square, layer: Layer) -> Bool {
+  not season.is_closed
+    and season.day <= season.terms.field_days
+    and @surface.get(square) is some(:soil(face))
+    and face.layer == layer
+    and @digs.count(dig => dig.day == season.day) < season.terms.digs_per_day
+}
+
+spec fn Trench.may_sample(self, season: Season, square: Square, layer: Layer) -> Bool {
+  not season.is_closed
+    and season.day <= season.terms.field_days
+    and @surface.get(square) is some(:soil(face))
+    and face.layer == layer
+    and face.material is not :clay
+    and @samples.size < season.terms.tubes
+}
+
 // A move names the layer that it means, so that when two teammates ask for the same dig, the second
 // doesn't destroy a layer that neither has looked at.
 fn Trench.reach(self, square: Square, layer: Layer) -> Face {
@@ -117,6 +134,7 @@ fn Trench.reach(self, square: Square, layer: Layer) -> Face {
 
 // Removes the top layer from one square.
 pub fn Trench.dig(edit self, season: Season, site: Site, square: Square, layer: Layer) {
+  claim succeeds == (old self).may_dig(season, square, layer)
   claim if fails { identical(self, old self) }
   claim if succeeds {
     @digs.last() is some(dig)
@@ -135,6 +153,7 @@ pub fn Trench.dig(edit self, season: Season, site: Site, square: Square, layer: 
   }
 
   claim if (old self).is_dug_in(site) { @is_dug_in(site) }
+  claim @samples == old @samples
 
   season.check_field_day()
   removed = @reach(square, layer)
@@ -152,6 +171,7 @@ pub fn Trench.take_sample(
   square: Square,
   layer: Layer,
 ) -> Int {
+  claim succeeds == (old self).may_sample(season, square, layer)
   claim if fails { identical(self, old self) }
   claim if succeeds {
     @samples.last() is some(taken)
@@ -198,8 +218,21 @@ fn Trench.position_of(self, number: Int) -> Int {
   number - 1
 }
 
+spec fn Trench.has_in_hand(self, number: Int) -> Bool {
+  @samples.get(number - 1) is some(sample) and sample.due_on is none
+}
+
+spec fn Trench.differs_only_in(self, earlier: Trench, number: Int) -> Bool {
+  identical(@surface, earlier.surface)
+    and @digs == earlier.digs
+    and @samples.size == earlier.samples.size
+    and every i, was in earlier.samples { i == number - 1 or @samples[i] == was }
+}
+
 pub fn Trench.open_sample(edit self, season: Season, number: Int) {
-  claim if succeeds { @samples[number - 1].has_seen_light }
+  claim succeeds == (not season.is_closed and (old self).has_in_hand(number))
+  claim if fails { identical(self, old self) } else { @differs_only_in(old self, number) }
+  claim if succeeds { @samples[number - 1].has_seen_light and @has_in_hand(number) }
 
   season.check_open()
   @samples[@position_of(number)].open()
@@ -207,9 +240,15 @@ pub fn Trench.open_sample(edit self, season: Season, number: Int) {
 
 // The laboratory takes any tube. Whether one is worth a date is for the team to judge.
 pub fn Trench.send_sample(edit self, season: Season, number: Int) {
+  claim succeeds
+    == (not season.is_closed
+      and (old self).has_in_hand(number)
+      and (old @samples).count(sample => sample.due_on is not none) < season.terms.dates)
+  claim if fails { identical(self, old self) } else { @differs_only_in(old self, number) }
   claim if succeeds {
     @samples[number - 1].due_on is some(due)
       and due == season.day + season.terms.lab_days
+      and @samples[number - 1].has_seen_light == (old @samples)[number - 1].has_seen_light
       and @samples.count(sample => sample.due_on is not none) <= season.terms.dates
   }
 
@@ -220,12 +259,25 @@ pub fn Trench.send_sample(edit self, season: Season, number: Int) {
 }
 
 pub fn Trench.set_aside(edit self, season: Season, number: Int, is_set_aside: Bool) {
+  claim succeeds == (not season.is_closed and 1 <= number <= @samples.size)
+  claim if fails { identical(self, old self) } else { @differs_only_in(old self, number) }
+  claim if succeeds {
+    @samples[number - 1] == (old @samples)[number - 1].marked(is_set_aside)
+  }
+
   season.check_open()
   @samples[@position_of(number)].is_set_aside = is_set_aside
 }
 
+pub spec fn Trench.has_found(self, layer: Layer) -> Bool {
+  (any dig in @digs { dig.removed.layer == layer })
+    or any _, top in @surface { top is :soil(face) and face.layer == layer }
+}
+
 // Every layer that the team has uncovered, in the order of their numbers.
 pub fn Trench.layers(self) -> Map<Layer, Material> {
+  claim every layer: Layer { result.has(layer) == @has_found(layer) }
+
   faces = @digs.map(dig => dig.removed) + @surface.filter_map((_, surface) => surface.face())
   Map.of(faces.sorted_by(face => Int(face.layer)), face => (face.layer, face.material))
 }
