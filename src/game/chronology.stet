@@ -1,6 +1,6 @@
 // Combines a team's dates with its layering. A layer is at least as old as anything above it, and
 // no older than anything below it.
-import ./layering { Contact, Layering, is_chain }
+import ./layering { Contact, Layering, extends_chain, is_chain }
 import ./sample { AgeRange }
 import ./site { Layer }
 
@@ -20,9 +20,11 @@ pub data Chronology { estimates: List<Estimate>, contradictions: List<Contradict
 
 // The service can't tell which side of a contradiction is wrong, so neither narrows any range.
 pub fn combine(contacts: [Contact], dates: [Date], layers: [Layer]) -> Chronology {
-  claim are_contradictions(contacts, dates, result.contradictions)
+  claim result.follows_from(contacts, dates)
   claim result.estimates.map(estimate => estimate.layer) == layers
-  claim every estimate in result.estimates { is_supported(contacts, dates, estimate) }
+
+  // However our dates disagree, we're never shown a range that ends before it begins.
+  claim every estimate in result.estimates { estimate.allows_an_age() }
 
   layering = Layering(contacts)
   contradictions = find_contradictions(layering, dates)
@@ -31,6 +33,10 @@ pub fn combine(contacts: [Contact], dates: [Date], layers: [Layer]) -> Chronolog
   })
 
   estimates = layers.map(layer => estimate_age(layering, undisputed, layer))
+  prove every estimate in estimates { estimate.allows_an_age() } by {
+    ends_are_in_order(layering, dates, contradictions, estimate)
+  }
+
   Chronology { estimates, contradictions }
 }
 
@@ -47,6 +53,7 @@ fn compare(layering: Layering, upper: Date, lower: Date) -> Contradiction? {
 
 fn estimate_age(layering: Layering, dates: [Date], layer: Layer) -> Estimate {
   claim result.layer == layer and is_supported(layering.contacts, dates, result)
+  claim is_narrowest(layering.contacts, dates, result)
 
   from_above = dates.filter_map(date => {
     Bound { years: date.age.youngest, date, layers: try layering.chain(date.layer, layer) }
@@ -63,16 +70,27 @@ fn estimate_age(layering: Layering, dates: [Date], layer: Layer) -> Estimate {
   }
 }
 
+// It reports just the real contradictions. The dates that are in none of those, and no others,
+// narrow each range as far as they can.
+pub spec fn Chronology.follows_from(self, contacts: [Contact], dates: [Date]) -> Bool {
+  undisputed = undisputed_of(dates, @contradictions)
+  are_contradictions(contacts, dates, @contradictions) and every estimate in @estimates {
+    is_supported(contacts, undisputed, estimate) and is_narrowest(contacts, undisputed, estimate)
+  }
+}
+
+spec fn undisputed_of(dates: [Date], contradictions: [Contradiction]) -> [Date] {
+  dates.filter(date => every found in contradictions {
+    found.upper != date and found.lower != date
+  })
+}
+
 spec fn clashes(contacts: [Contact], upper: Date, lower: Date, layers: [Layer]) -> Bool {
   upper.age.youngest > lower.age.oldest and is_chain(contacts, layers, upper.layer, lower.layer)
 }
 
 // Each one that's reported is real, and each pair of dates that clash is reported.
-pub spec fn are_contradictions(
-  contacts: [Contact],
-  dates: [Date],
-  reported: [Contradiction],
-) -> Bool {
+spec fn are_contradictions(contacts: [Contact], dates: [Date], reported: [Contradiction]) -> Bool {
   (every found in reported {
     dates.has(found.upper)
       and dates.has(found.lower)
@@ -90,7 +108,7 @@ pub spec fn are_contradictions(
 }
 
 // Each end is that of a date which the contacts put on the right side of the layer.
-pub spec fn is_supported(contacts: [Contact], dates: [Date], estimate: Estimate) -> Bool {
+spec fn is_supported(contacts: [Contact], dates: [Date], estimate: Estimate) -> Bool {
   (if estimate.youngest is some(Bound { years, date, layers }) {
     dates.has(date)
       and years == date.age.youngest
@@ -101,6 +119,43 @@ pub spec fn is_supported(contacts: [Contact], dates: [Date], estimate: Estimate)
         and years == date.age.oldest
         and is_chain(contacts, layers, estimate.layer, date.layer)
     }
+}
+
+// Each date that the contacts put at, above or below the layer limits its range.
+spec fn is_narrowest(contacts: [Contact], dates: [Date], estimate: Estimate) -> Bool {
+  every date in dates {
+    every chain: List<Layer> {
+      (if is_chain(contacts, chain, date.layer, estimate.layer) {
+        estimate.youngest is some(bound) and bound.years >= date.age.youngest
+      })
+        and if is_chain(contacts, chain, estimate.layer, date.layer) {
+          estimate.oldest is some(bound) and bound.years <= date.age.oldest
+        }
+    }
+  }
+}
+
+spec fn Estimate.allows_an_age(self) -> Bool {
+  if @youngest is some(above) and @oldest is some(below) { above.years <= below.years }
+}
+
+// Two dates that crossed at a layer would clash with each other, and so be disputed.
+proof fn ends_are_in_order(
+  layering: Layering,
+  dates: [Date],
+  contradictions: [Contradiction],
+  estimate: Estimate,
+) {
+  require are_contradictions(layering.contacts, dates, contradictions)
+  require is_supported(layering.contacts, undisputed_of(dates, contradictions), estimate)
+
+  claim estimate.allows_an_age()
+
+  if estimate.youngest is some(above) and estimate.oldest is some(below) {
+    extends_chain(layering, above.date.layer, below.layers, estimate.layer, below.date.layer)
+    prove layering.chain(above.date.layer, below.date.layer) is some(chain)
+      and not clashes(layering.contacts, above.date, below.date, chain)
+  }
 }
 
 // Take any ages for the layers that agree with the evidence. We never rule one of them out, or call

@@ -1,11 +1,15 @@
 // What a team can conclude from its own trench. Nothing here is given the site.
-import ./chronology { Chronology, Date, are_contradictions, is_supported }
+import ./chronology { Chronology, Date }
+import ./site { Layer }
 import ./trench { Trench }
 
 pub fn chronology_on(day: Int, trench: Trench) -> Chronology {
-  claim are_contradictions(trench.contacts(), dates_on(day, trench), result.contradictions)
-  claim every estimate in result.estimates {
-    is_supported(trench.contacts(), dates_on(day, trench), estimate)
+  claim result.follows_from(trench.contacts(), dates_on(day, trench))
+
+  // It lists each layer that the team has uncovered once, and no other.
+  claim result.estimates.all_distinct(estimate => estimate.layer)
+  claim every layer: Layer {
+    result.estimates.any(estimate => estimate.layer == layer) == trench.has_found(layer)
   }
 
   chronology.combine(trench.contacts(), dates_on(day, trench), trench.layers().keys())

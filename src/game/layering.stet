@@ -82,3 +82,20 @@ proof fn follows_chain(layering: Layering, chain: [Layer], top: Layer, bottom: L
     follows_chain(layering, chain[..chain.size - 1], top, chain[chain.size - 2])
   }
 }
+
+pub proof fn extends_chain(
+  layering: Layering,
+  top: Layer,
+  rest: [Layer],
+  middle: Layer,
+  bottom: Layer,
+) {
+  claim if layering.chain(top, middle) is not none
+      and is_chain(layering.contacts, rest, middle, bottom) {
+    layering.chain(top, bottom) is not none
+  }
+
+  if rest.size > 1 {
+    extends_chain(layering, top, rest[..rest.size - 1], middle, rest[rest.size - 2])
+  }
+}
