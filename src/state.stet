@@ -149,6 +149,14 @@ fn guard_trenches(before: State, after: State, edit tx: Tx) {
   })
 
   tx.guard_rule("a team's moves are never undone", continues)
+
+  within_terms = after.trenches.all_changes(before.trenches, (team_id, was, now) => {
+    later = now else return true
+    earlier = was else return later.digs.is_empty() and later.samples.is_empty()
+    before.teams.get(team_id) is some(team) and later.keeps_terms(earlier, before.season_of(team))
+  })
+
+  tx.guard_rule("a team starts afresh, and keeps to its days, digs, tubes and dates", within_terms)
 }
 
 fn guard_proposals(before: State, after: State, edit tx: Tx) {
@@ -163,6 +171,14 @@ fn guard_proposals(before: State, after: State, edit tx: Tx) {
   })
 
   tx.guard_rule("only its instructor scores a team", by_instructor)
+
+  is_final = after.scores.all_changes(before.scores, (team_id, _, _) => {
+    before.teams.get(team_id) is some(team)
+      and before.season_of(team).is_closed
+      and after.proposals.has(team_id)
+  })
+
+  tx.guard_rule("a score needs a closed season and a proposal", is_final)
 }
 
 fn State.is_playing(self, team_id: Str, user_id: Str) -> Bool {

@@ -126,6 +126,70 @@ test "a tube can't be put back, sealed again or called back from the laboratory"
   expect not used.allows("ann", state => state.trenches.put("red", sampled.trench_of("red")))
 }
 
+type Move = dig | sample | send
+
+// Makes a move as a faulty route might, under a calendar and terms that needn't be the saved ones.
+fn State.make(edit self, move: Move, season: Season) {
+  @edit_trench(trench => {
+    face = trench.surface[a1].face() else panic("these tests never reach bedrock")
+    match move {
+      :dig => trench.dig(season, small_site, a1, face.layer)
+      :sample => _ = trench.take_sample(season, small_site, a1, face.layer)
+      :send => trench.send_sample(season, 1 + trench.samples.count(it => it.due_on is not none))
+    }
+  })
+}
+
+fn spring_with_two_tubes(season: Season) -> State {
+  var state = spring()
+  for _ in 0..2 { state.make(:sample, on_day(1)) }
+  state.seasons.put("spring", season)
+  state
+}
+
+test "a team can use its last dig, tube or date, and no more" {
+  move = each(Move.all)
+  var state = spring_with_two_tubes(on_day(1, Terms { digs_per_day: 1, tubes: 3, dates: 1 }))
+  expect state.allows("ann", after => after.make(move, on_day(1)))
+
+  state.make(move, on_day(1))
+  expect not state.allows("ann", after => after.make(move, on_day(1)))
+}
+
+test "a move can't be put on another day, nor a result come early or late" {
+  (move, day) = (each(Move.all), each(4..=6))
+  state = spring_with_two_tubes(on_day(5))
+  expect state.allows("ann", after => after.make(move, on_day(day))) == (day == 5)
+}
+
+test "after the last field day, a team can send a tube but not dig or take one" {
+  (move, day) = (each(Move.all), each(10, 11))
+  (state, longer) = (spring_with_two_tubes(on_day(day)), on_day(day, Terms { field_days: 11 }))
+  expect state.allows("ann", after => after.make(move, longer)) == (day == 10 or move is :send)
+}
+
+test "a new team isn't given another's work" {
+  var state = spring()
+  state.make(each(:dig, :sample), on_day(1))
+  expect not state.allows("ida", after => {
+    add_team(edit after, "blue")
+    after.trenches.put("blue", state.trench_of("red"))
+  })
+}
+
+test "a tube keeps the day that it was taken, and the grains that it showed" {
+  var sealed = spring(), later = spring()
+
+  // Light has already reached the soil, so opening adds only grains.
+  sealed.make(:sample, on_day(9))
+  later.make(:sample, on_day(10))
+  expect not sealed.allows("ann", state => state.trenches.put("red", later.trench_of("red")))
+
+  var opened = copy sealed
+  opened.edit_trench(trench => trench.open_sample(on_day(9), 1))
+  expect not opened.allows("ann", state => state.trenches.put("red", sealed.trench_of("red")))
+}
+
 fn propose(edit state: State) {
   state.proposals.put("red", Proposal { oldest_first: [new_flood.layer], argument: "It's on top." })
 }
@@ -136,7 +200,11 @@ test "only its team changes a proposal, while the season is open" {
   expect not closed_spring().allows("ann", propose)
 }
 
-test "only its instructor scores a team" {
-  (user, score) = (each("ida", "ann", "jo"), Score { points: 100, comment: "" })
-  expect closed_spring().allows(user, state => state.scores.put("red", score)) == (user == "ida")
+fn give_score(edit state: State) { state.scores.put("red", Score { points: 100, comment: "" }) }
+
+test "only its instructor scores a team, once it has proposed and the season is closed" {
+  (user, is_closed, has_proposed) = (each("ida", "ann", "jo"), each(true, false), each(true, false))
+  var state = if is_closed { closed_spring() } else { spring() }
+  if has_proposed { propose(edit state) }
+  expect state.allows(user, give_score) == (user == "ida" and is_closed and has_proposed)
 }

@@ -300,3 +300,28 @@ pub fn Trench.continues(self, earlier: Trench) -> Bool {
   @digs.first_items(earlier.digs.size) == earlier.digs
     and every i, was in earlier.samples { @samples.get(i) is some(now) and now.continues(was) }
 }
+
+// Whether the moves since `earlier` were made today, and within the season's terms. It shares no
+// code with the moves, so that a slip in one of them doesn't get past it too.
+pub fn Trench.keeps_terms(self, earlier: Trench, season: Season) -> Bool {
+  Season { day, terms, .. } = season
+  is_field_day = day <= terms.field_days
+  digs_are_timely = every i in earlier.digs.size..@digs.size {
+    is_field_day and @digs[i].day == day
+  }
+
+  tubes_are_timely = every i in earlier.samples.size..@samples.size {
+    is_field_day and @samples[i].taken_on == day
+  }
+
+  results_are_timely = every i, sample in @samples {
+    sample.due_on == earlier.samples.get(i)?.due_on or sample.due_on == day + terms.lab_days
+  }
+
+  digs_are_timely
+    and tubes_are_timely
+    and results_are_timely
+    and @digs.count(dig => dig.day == day) <= terms.digs_per_day
+    and @samples.size <= terms.tubes
+    and @samples.count(sample => sample.due_on is not none) <= terms.dates
+}
