@@ -8,3 +8,4 @@ limits src/main.stet
   may edit ($DATA or data) including $MORE_DATA
   only src/access, src/routes/teams, src/routes/trenches may use src/state.State.hidden_site
   only src/routes/scores, src/routes/seasons may use src/game/site.Site.history
+  nobody may use saved_state.Tx.skip_proof

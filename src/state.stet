@@ -74,8 +74,26 @@ pub State is saved_state.Stored {
     guard_teams(before, after, edit tx)
     guard_trenches(before, after, edit tx)
     guard_proposals(before, after, edit tx)
+    guard_scores(before, after, edit tx)
+
+    if not tx.skips_proof {
+      proved require if before.has_true_trenches() { after.has_true_trenches() }
+    }
   }
 }
+
+// Each trench is dug in its own season's site, which the claims on taking a sample rely on.
+spec fn State.has_true_trenches(self) -> Bool {
+  every id: Text {
+    if @trenches.row(id) is some(trench) {
+      @teams.row(id) is some(team)
+        and @sites.row(team.season) is some(hidden)
+        and trench.is_dug_in(hidden.site)
+    }
+  }
+}
+
+pub proof fn starts_with_true_trenches() { claim State {}.has_true_trenches() }
 
 fn guard_seasons(before: State, after: State, edit tx: Tx) {
   by_instructor = after.seasons.all_changes(before.seasons, (_, was, now) => {
@@ -92,11 +110,13 @@ fn guard_seasons(before: State, after: State, edit tx: Tx) {
       and later.terms == earlier.terms
   })
 
-  tx.guard_rule("a season keeps its terms, and never goes back or reopens", goes_forward)
-  tx.guard_rule(
-    "a site's history never changes",
-    after.sites.all_old_rows(before.sites, _ => false),
-  )
+  kept_goes_forward =
+    tx.keeps_rule("a season keeps its terms, and never goes back or reopens", goes_forward)
+  proved require kept_goes_forward
+
+  same_sites = after.sites.all_old_rows(before.sites, _ => false)
+  kept_same_sites = tx.keeps_rule("a site's history never changes", same_sites)
+  proved require kept_same_sites
 
   tx.guard_rule(
     "an instructor has at most 1,000 seasons",
@@ -137,10 +157,17 @@ fn guard_teams(before: State, after: State, edit tx: Tx) {
 
 fn guard_trenches(before: State, after: State, edit tx: Tx) {
   by_team = after.trenches.all_changes(before.trenches, (team_id, was, _) => {
-    was is none or before.is_playing(team_id, tx.user_id)
+    was is none or before.is_on_team(team_id, tx.user_id)
   })
 
-  tx.guard_rule("only its team changes a trench, while the season is open", by_team)
+  tx.guard_rule("only its team changes a trench", by_team)
+
+  in_season = after.trenches.all_changes(before.trenches, (team_id, was, _) => {
+    was is none or before.is_in_play(team_id)
+  })
+
+  kept_in_season = tx.keeps_rule("a trench changes only while the season is open", in_season)
+  proved require kept_in_season
 
   // A Trench's claims can't stop a route from saving a fresh one in its place.
   continues = after.trenches.all_changes(before.trenches, (_, was, now) => {
@@ -148,7 +175,8 @@ fn guard_trenches(before: State, after: State, edit tx: Tx) {
     now is some(later) and later.continues(earlier)
   })
 
-  tx.guard_rule("a team's moves are never undone", continues)
+  kept_continues = tx.keeps_rule("a team's moves are never undone", continues)
+  proved require kept_continues
 
   within_terms = after.trenches.all_changes(before.trenches, (team_id, was, now) => {
     later = now else return true
@@ -156,16 +184,26 @@ fn guard_trenches(before: State, after: State, edit tx: Tx) {
     before.teams.get(team_id) is some(team) and later.keeps_terms(earlier, before.season_of(team))
   })
 
-  tx.guard_rule("a team starts afresh, and keeps to its days, digs, tubes and dates", within_terms)
+  kept_within_terms = tx.keeps_rule(
+    "a team starts afresh, and keeps to its days, digs, tubes and dates",
+    within_terms,
+  )
+  proved require kept_within_terms
 }
 
 fn guard_proposals(before: State, after: State, edit tx: Tx) {
   by_team = after.proposals.all_changes(before.proposals, (team_id, _, _) => {
-    before.is_playing(team_id, tx.user_id)
+    before.is_on_team(team_id, tx.user_id)
   })
 
-  tx.guard_rule("only its team changes a proposal, while the season is open", by_team)
+  tx.guard_rule("only its team changes a proposal", by_team)
 
+  in_season = after.proposals.all_changes(before.proposals, (id, _, _) => before.is_in_play(id))
+  kept_in_season = tx.keeps_rule("a proposal changes only while the season is open", in_season)
+  proved require kept_in_season
+}
+
+fn guard_scores(before: State, after: State, edit tx: Tx) {
   by_instructor = after.scores.all_changes(before.scores, (team_id, _, _) => {
     before.teams.get(team_id) is some(team) and before.is_run_by(team.season, tx.user_id)
   })
@@ -178,12 +216,17 @@ fn guard_proposals(before: State, after: State, edit tx: Tx) {
       and after.proposals.has(team_id)
   })
 
-  tx.guard_rule("a score needs a closed season and a proposal", is_final)
+  kept_is_final = tx.keeps_rule("a score needs a closed season and a proposal", is_final)
+  proved require kept_is_final
 }
 
-fn State.is_playing(self, team_id: Str, user_id: Str) -> Bool {
+fn State.is_on_team(self, team_id: Str, user_id: Str) -> Bool {
   team = @teams.get(team_id) else return false
-  @places.get((user_id, team.season))?.team == team_id and not @season_of(team).is_closed
+  @places.get((user_id, team.season))?.team == team_id
+}
+
+fn State.is_in_play(self, team_id: Str) -> Bool {
+  @teams.get(team_id) is some(team) and not @season_of(team).is_closed
 }
 
 fn State.is_run_by(self, season_id: Str, user_id: Str) -> Bool {

@@ -26,6 +26,7 @@ pub type Sample {
   soil: Soil,                           // This has the true age, so it stays private.
 }
   claim @grains is none or @has_seen_light
+  claim if @grains is some(seen) { (seen is :mixed) == (@soil.event.inherited_years > 0) }
 
 pub Sample is store.Row
 
@@ -47,10 +48,6 @@ pub fn Sample.material(self) -> Material { @soil.event.material }
 pub spec fn Sample.marked(self, is_set_aside: Bool) -> Sample { Sample { ..self, is_set_aside } }
 
 pub fn Sample.open(edit self) {
-  claim if succeeds {
-    @grains is some(seen) and (seen is :mixed) == (@soil.event.inherited_years > 0)
-  }
-
   if @due_on is not none { fail Refusal.already_sent }
   @grains = if @soil.event.inherited_years == 0 { :clean } else { :mixed }
   @has_seen_light = true

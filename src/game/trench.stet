@@ -233,6 +233,7 @@ pub fn Trench.open_sample(edit self, season: Season, number: Int) {
   claim succeeds == (not season.is_closed and (old self).has_in_hand(number))
   claim if fails { identical(self, old self) } else { @differs_only_in(old self, number) }
   claim if succeeds { @samples[number - 1].has_seen_light and @has_in_hand(number) }
+  claim if succeeds { @samples[number - 1].grains is not none }
 
   season.check_open()
   @samples[@position_of(number)].open()
@@ -305,23 +306,20 @@ pub fn Trench.continues(self, earlier: Trench) -> Bool {
 // code with the moves, so that a slip in one of them doesn't get past it too.
 pub fn Trench.keeps_terms(self, earlier: Trench, season: Season) -> Bool {
   Season { day, terms, .. } = season
-  is_field_day = day <= terms.field_days
-  digs_are_timely = every i in earlier.digs.size..@digs.size {
-    is_field_day and @digs[i].day == day
+  digs_today = @digs.count(dig => dig.day == day)
+  digs_are_fair = every i in earlier.digs.size..@digs.size {
+    @digs[i].day == day and day <= terms.field_days and digs_today <= terms.digs_per_day
   }
 
-  tubes_are_timely = every i in earlier.samples.size..@samples.size {
-    is_field_day and @samples[i].taken_on == day
+  tubes_are_fair = every i in earlier.samples.size..@samples.size {
+    @samples[i].taken_on == day and day <= terms.field_days and i < terms.tubes
   }
 
-  results_are_timely = every i, sample in @samples {
-    sample.due_on == earlier.samples.get(i)?.due_on or sample.due_on == day + terms.lab_days
+  dates_used = @samples.count(sample => sample.due_on is not none)
+  dates_are_fair = every i, sample in @samples {
+    sample.due_on == earlier.samples.get(i)?.due_on
+      or (sample.due_on == day + terms.lab_days and dates_used <= terms.dates)
   }
 
-  digs_are_timely
-    and tubes_are_timely
-    and results_are_timely
-    and @digs.count(dig => dig.day == day) <= terms.digs_per_day
-    and @samples.size <= terms.tubes
-    and @samples.count(sample => sample.due_on is not none) <= terms.dates
+  digs_are_fair and tubes_are_fair and dates_are_fair
 }
