@@ -1,10 +1,11 @@
 // These tests find every route by themselves, including any that's added later. If one can't make a
 // route work, send that route a request in `set_up_class`.
+import json
 import server/access_test { Customer }
 import server/request_search
-import server/scenarios { anonymous }
+import server/scenarios { Reply, TestClient, anonymous }
 import server/two_worlds
-import ./scenes { Class, Player, admin, appoint, known_season, with_server }
+import ./scenes { Class, Player, admin, appoint, known_season, sign_up, with_server }
 
 fn do_fieldwork(class: Class, player: Player) {
   player.date("E1", 964)
@@ -70,6 +71,78 @@ test "a team can't tell what a rival has done" with scenarios {
 
     do_fieldwork(class, bo)
   })
+}
+
+// A search found two seeds whose sites have the same surface, and the same soil beneath it in A1.
+// Every age differs, and so does all that's left buried. From the top down, they have:
+//
+//     A1  992 mixed, 461 clean, 800    992 clean, 461 mixed, 314
+//     B1  992, 10 cm of 461, 800       992, 4 cm of 461, 314
+//     A2  992, 781, 800                992, 314
+//     B2  992, 781, 800                992
+const twin_seeds = [32_167, 3_408_260]
+
+fn open_twin(instructor: TestClient, seed: Int) -> Reply {
+  site = json.object().put("columns", 2).put("rows", 2).put("events", 5)
+  body = json.object().put("name", "Spring").put("seed", seed).object("site", site)
+  instructor.post("/seasons", body.finish())
+}
+
+fn guess_at_buried_soil(player: Player) {
+  for square in ["B1", "A2", "B2"] {
+    for layer in [461, 781, 800, 314] {
+      expect player.dig(square, layer).status() == 409
+      expect player.sample(square, layer).status() == 409
+    }
+  }
+
+  for layer in [781, 800, 314] { expect player.propose([layer, 992]).status() == 409 }
+}
+
+// This ends on day 8. Tubes 1 and 2 are then sealed, 3 and 4 are due tomorrow, and 5 has come back
+// ruined, which mustn't give its age away either.
+fn work_without_results(class: Class, player: Player) {
+  for square in ["A1", "B2", "A1"] { expect player.sample(square, 992).status() == 201 }
+  expect player.dig("A1", 992).status() == 201
+  expect player.sample("A1", 461).status() == 201
+  class.pass_days(4)
+  player.date("A1", 461)
+  class.pass_days(1)
+  for number in [3, 4] { expect player.post("/samples/{number}/send").status() == 200 }
+  for number in [1, 3] {
+    set_aside = "{player.path}/samples/{number}/set-aside"
+    expect player.client.put(set_aside, "").status() == 200
+    expect player.client.delete(set_aside).status() == 200
+  }
+
+  expect player.post("/samples/3/open").status() == 409
+  expect player.propose([992, 461]).status() == 200
+  class.pass_days(2)
+  expect player.get("/samples").text_at("samples.4.status") == "exposed_to_light"
+}
+
+fn play_on_twin_sites(edit worlds: two_worlds.Worlds) {
+  (lab, ann) = (admin(), sign_up("ann"))
+  opened = worlds.secretly_either(
+    owner: lab,
+    outsiders: [ann, anonymous()],
+    () => open_twin(lab, twin_seeds[0]),
+    () => open_twin(lab, twin_seeds[1]),
+  )
+
+  class = Class { instructor: lab, path: "/seasons/{opened.text_at("id")}" }
+  player = class.put_on_team(ann, class.add_team("Moles"))
+  guess_at_buried_soil(player)
+  work_without_results(class, player)
+}
+
+test "a student can't tell what's still buried, or what's in a tube that has given no age"
+    with scenarios {
+  set_time_limit(10m)
+
+  // These two are meant to tell, so the scene sends them only where they mustn't.
+  discoveries = ["POST /teams/:id/digs", "POST /teams/:id/samples/:number/open"]
+  two_worlds.run(with_server, play_on_twin_sites, except: discoveries)
 }
 
 // These replies are mostly numbers, which `access_test` can't recognize as one class's.

@@ -54,15 +54,21 @@ pub fn Class.close(self) { expect @instructor.post("{@path}/close", "").status()
 // A student, and the path of their team's routes.
 pub data Player { client: TestClient, path: Text }
 
-// Signs a student up, and puts them on a new team.
-pub fn Class.add_player(self, name: Str) -> Player {
-  team = @instructor.post("{@path}/teams", json.object().put("name", "{name}'s team").finish())
-  @enroll(name, "/teams/{team.text_at("id")}")
+// Returns the path of the new team's routes.
+pub fn Class.add_team(self, name: Str) -> Text {
+  team = @instructor.post("{@path}/teams", json.object().put("name", name).finish())
+  "/teams/{team.text_at("id")}"
 }
 
+// Signs a student up, and puts them on a new team.
+pub fn Class.add_player(self, name: Str) -> Player { @enroll(name, @add_team("{name}'s team")) }
+
 pub fn Class.enroll(self, name: Str, team_path: Str) -> Player {
-  client = sign_up(name)
-  expect @instructor.put("{team_path}/members/{name}", "").status() == 204
+  @put_on_team(sign_up(name), team_path)
+}
+
+pub fn Class.put_on_team(self, take client: TestClient, team_path: Str) -> Player {
+  expect @instructor.put("{team_path}/members/{client.name}", "").status() == 204
   Player { client, path: team_path }
 }
 
