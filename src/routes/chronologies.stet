@@ -8,6 +8,8 @@ import ../game/evidence
 import ../game/layering { Contact }
 import ../game/site { Cause, Layer, Material }
 import ../state { database }
+import ../game/trench { Trench }
+import ../game/season { Season }
 
 pub fn add_routes(edit router: http.Router<Text>) { router.read("GET /teams/:id/chronology", show) }
 
@@ -27,29 +29,32 @@ data LayerView {
 
 LayerView is Json { writes_null = true }
 
-data ChronologyView is Json {
+pub data ChronologyView is Json {
   layers: List<LayerView>,
   contacts: List<Contact>,
   contradictions: List<Contradiction>,
 }
 
+pub fn view(trench: Trench, season: Season) -> ChronologyView {
+  found = evidence.chronology_on(season.day, trench)
+  materials = trench.layers()
+  layers = found.estimates.map((Estimate { layer, youngest, oldest }) => {
+    material = materials[layer]
+    LayerView {
+      layer,
+      cause: material.cause,
+      material,
+      youngest: youngest.map(bound_view),
+      oldest: oldest.map(bound_view),
+    }
+  })
+
+  ChronologyView { layers, contacts: trench.contacts(), contradictions: found.contradictions }
+}
+
 fn show(caller: SignedIn<Text>, request: Request, id: Str) -> ChronologyView {
   database.read(request, state => {
     season = state.season_of(access.team_to_view(state, caller, id))
-    trench = state.trench_of(id)
-    found = evidence.chronology_on(season.day, trench)
-    materials = trench.layers()
-    layers = found.estimates.map((Estimate { layer, youngest, oldest }) => {
-      material = materials[layer]
-      LayerView {
-        layer,
-        cause: material.cause,
-        material,
-        youngest: youngest.map(bound_view),
-        oldest: oldest.map(bound_view),
-      }
-    })
-
-    ChronologyView { layers, contacts: trench.contacts(), contradictions: found.contradictions }
+    view(state.trench_of(id), season)
   })
 }

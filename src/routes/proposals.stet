@@ -15,14 +15,14 @@ pub fn add_routes(edit router: http.Router<Text>) {
   router.read("GET /teams/:id/proposal", show)
 }
 
-data ProposalView is Json {
+pub data ProposalView is Json {
   oldest_first: List<Layer>,
   argument: Text,
   left_out: List<Layer>,
   against_layering: List<List<Layer>>,
 }
 
-fn view(proposal: Proposal, trench: Trench) -> ProposalView {
+pub fn view(proposal: Proposal, trench: Trench) -> ProposalView {
   ProposalView {
     oldest_first: proposal.oldest_first,
     argument: proposal.argument,

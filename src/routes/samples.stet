@@ -5,7 +5,7 @@ import server/verbs { Verbs }
 import ../access
 import ../game/sample { AgeRange, Grains }
 import ../game/season { Season }
-import ../game/site { Layer, Material }
+import ../game/site { Layer, Material, Site }
 import ../game/square { Square }
 import ../game/trench { Trench }
 import ../state { database }
@@ -67,51 +67,73 @@ fn view(trench: Trench, season: Season, number: Int) -> SampleView {
   }
 }
 
-data SampleList is Json { tubes_left: Int, dates_left: Int, samples: List<SampleView> }
+pub data SampleList is Json { tubes_left: Int, dates_left: Int, samples: List<SampleView> }
+
+pub fn list_view(trench: Trench, season: Season) -> SampleList {
+  SampleList {
+    tubes_left: trench.tubes_left(season),
+    dates_left: trench.dates_left(season),
+    samples: List.filled_by(trench.samples.size, i => view(trench, season, i + 1)),
+  }
+}
 
 fn list(caller: SignedIn<Text>, request: Request, id: Str) -> SampleList {
   database.read(request, state => {
     season = state.season_of(access.team_to_view(state, caller, id))
-    trench = state.trench_of(id)
-    SampleList {
-      tubes_left: trench.tubes_left(season),
-      dates_left: trench.dates_left(season),
-      samples: List.filled_by(trench.samples.size, i => view(trench, season, i + 1)),
-    }
+    list_view(state.trench_of(id), season)
   })
 }
 
 fn take_sample(caller: SignedIn<Text>, request: Request, id: Str, target: Target) -> Response {
-  make_move(caller, request, id, (trench, season, site) => {
-    number = trench.take_sample(season, site, target.square, target.layer)
-    Created(view(trench, season, number)).respond()
-  })
+  make_move(
+    caller,
+    request,
+    id,
+    (trench, season, site) => play_take(edit trench, season, site, target),
+  )
+}
+
+pub fn play_take(edit trench: Trench, season: Season, site: Site, target: Target) -> Response {
+  number = trench.take_sample(season, site, target.square, target.layer)
+  Created(view(trench, season, number)).respond()
 }
 
 fn open(caller: SignedIn<Text>, request: Request, id: Str, number: Int) -> Response {
-  make_move(caller, request, id, (trench, season, _) => {
-    trench.open_sample(season, number)
-    http.json_of(200, view(trench, season, number))
-  })
+  make_move(caller, request, id, (trench, season, _) => play_open(edit trench, season, number))
+}
+
+pub fn play_open(edit trench: Trench, season: Season, number: Int) -> Response {
+  trench.open_sample(season, number)
+  http.json_of(200, view(trench, season, number))
 }
 
 fn send(caller: SignedIn<Text>, request: Request, id: Str, number: Int) -> Response {
-  make_move(caller, request, id, (trench, season, _) => {
-    trench.send_sample(season, number)
-    http.json_of(200, view(trench, season, number))
-  })
+  make_move(caller, request, id, (trench, season, _) => play_send(edit trench, season, number))
+}
+
+pub fn play_send(edit trench: Trench, season: Season, number: Int) -> Response {
+  trench.send_sample(season, number)
+  http.json_of(200, view(trench, season, number))
 }
 
 fn set_aside(caller: SignedIn<Text>, request: Request, id: Str, number: Int) -> Response {
   make_move(caller, request, id, (trench, season, _) => {
-    trench.set_aside(season, number, is_set_aside: true)
-    http.json_of(200, view(trench, season, number))
+    play_set_aside(edit trench, season, number, is_set_aside: true)
   })
 }
 
 fn restore(caller: SignedIn<Text>, request: Request, id: Str, number: Int) -> Response {
   make_move(caller, request, id, (trench, season, _) => {
-    trench.set_aside(season, number, is_set_aside: false)
-    http.json_of(200, view(trench, season, number))
+    play_set_aside(edit trench, season, number, is_set_aside: false)
   })
+}
+
+pub fn play_set_aside(
+  edit trench: Trench,
+  season: Season,
+  number: Int,
+  is_set_aside: Bool,
+) -> Response {
+  trench.set_aside(season, number, is_set_aside)
+  http.json_of(200, view(trench, season, number))
 }

@@ -49,28 +49,31 @@ fn soil_view(face: Face) -> SoilView {
 data DigView { day: Int, square: Square, removed: SoilView, beneath: Layer? }
 DigView is Json { writes_null = true }
 
-data TrenchView is Json {
+pub data TrenchView is Json {
   day: Int,
   digs_left: Int,
   surface: Map<Square, SoilView?>,
   digs: List<DigView>,
 }
 
+pub fn view(trench: Trench, season: Season) -> TrenchView {
+  surface = trench.surface.map((square, top) => (square, top.face().map(soil_view)))
+  digs = trench.digs.map((Dig { day, square, removed, beneath }) => {
+    DigView { day, square, removed: soil_view(removed), beneath }
+  })
+
+  TrenchView {
+    day: season.day,
+    digs_left: trench.digs_left(season),
+    surface: Map.of_pairs(surface),
+    digs,
+  }
+}
+
 fn show(caller: SignedIn<Text>, request: Request, id: Str) -> TrenchView {
   database.read(request, state => {
     season = state.season_of(access.team_to_view(state, caller, id))
-    trench = state.trench_of(id)
-    surface = trench.surface.map((square, top) => (square, top.face().map(soil_view)))
-    digs = trench.digs.map((Dig { day, square, removed, beneath }) => {
-      DigView { day, square, removed: soil_view(removed), beneath }
-    })
-
-    TrenchView {
-      day: season.day,
-      digs_left: trench.digs_left(season),
-      surface: Map.of_pairs(surface),
-      digs,
-    }
+    view(state.trench_of(id), season)
   })
 }
 
@@ -80,9 +83,16 @@ data DigResult { uncovered: SoilView?, digs_left: Int }
 DigResult is Json { writes_null = true }
 
 fn dig(caller: SignedIn<Text>, request: Request, id: Str, target: Target) -> Response {
-  make_move(caller, request, id, (trench, season, site) => {
-    trench.dig(season, site, target.square, target.layer)
-    uncovered = trench.surface[target.square].face().map(soil_view)
-    Created(DigResult { uncovered, digs_left: trench.digs_left(season) }).respond()
-  })
+  make_move(
+    caller,
+    request,
+    id,
+    (trench, season, site) => play_dig(edit trench, season, site, target),
+  )
+}
+
+pub fn play_dig(edit trench: Trench, season: Season, site: Site, target: Target) -> Response {
+  trench.dig(season, site, target.square, target.layer)
+  uncovered = trench.surface[target.square].face().map(soil_view)
+  Created(DigResult { uncovered, digs_left: trench.digs_left(season) }).respond()
 }
