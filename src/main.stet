@@ -20,6 +20,7 @@ import ./routes/scores
 import ./routes/seasons
 import ./routes/teams
 import ./routes/trenches
+import ./secrecy
 import ./state { database }
 
 fn add_routes(edit router: http.Router<Text>) {

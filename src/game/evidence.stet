@@ -1,5 +1,6 @@
 // What a team can conclude from its own trench. Nothing here is given the site.
 import ./chronology { Chronology, Date }
+import ./sample { Sample }
 import ./site { Layer }
 import ./trench { Trench }
 
@@ -19,14 +20,14 @@ pub fn chronology_on(day: Int, trench: Trench) -> Chronology {
 fn dates_on(day: Int, trench: Trench) -> List<Date> {
   claim every date: Date { result.has(date) == is_in_use(date, day, trench) }
 
-  var dates = List<Date>()
-  for i, sample in trench.samples {
-    if not sample.is_set_aside and sample.report(day) is some(:dated(age)) {
-      dates.push(Date { sample: i + 1, layer: sample.layer(), age })
-    }
-  }
+  by_sample = List.filled_by(trench.samples.size, i => date_from(trench.samples[i], i + 1, day))
+  by_sample.filter_map(date => date)
+}
 
-  dates
+fn date_from(sample: Sample, number: Int, day: Int) -> Date? {
+  if sample.is_set_aside { return none }
+  some(:dated(age)) = sample.report(day) else return none
+  Date { sample: number, layer: sample.layer(), age }
 }
 
 spec fn is_in_use(date: Date, day: Int, trench: Trench) -> Bool {

@@ -6,6 +6,7 @@ import server/verbs { Verbs }
 import ../access
 import ../game/proposal { Argument, Order, Proposal }
 import ../game/refusal { or_conflict }
+import ../game/season { Season }
 import ../game/site { Layer }
 import ../game/trench { Trench }
 import ../state { database }
@@ -37,11 +38,15 @@ fn propose(caller: SignedIn<Text>, request: Request, id: Str, new: NewProposal) 
   proposal = Proposal { oldest_first: new.oldest_first, argument: new.argument }
   database.write(request, caller, (state, _) => {
     season = state.season_of(access.team_to_play(state, caller, id))
-    trench = state.trench_of(id)
-    or_conflict(() => proposal.check_allowed(season, trench))
+    response = or_conflict(() => play_proposal(state.trench_of(id), season, proposal))
     state.proposals.put(id, proposal)
-    http.json_of(200, view(proposal, trench))
+    response
   })
+}
+
+pub fn play_proposal(trench: Trench, season: Season, proposal: Proposal) -> Response {
+  proposal.check_allowed(season, trench)
+  http.json_of(200, view(proposal, trench))
 }
 
 fn show(caller: SignedIn<Text>, request: Request, id: Str) -> ProposalView {
