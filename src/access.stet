@@ -32,21 +32,28 @@ pub fn own_seasons(state: State, caller: SignedIn<Text>) -> List<(Text, Season)>
 }
 
 pub fn season_to_view(state: State, caller: SignedIn<Text>, id: Str) -> Season {
+  claim succeeds == (runs_season(state, caller, id) or is_in_class(state, caller, id))
+  claim if succeeds { state.seasons.row(id) == result }
+
   season = error.found(state.seasons.get(id))
   if is_instructor(caller, season) or own_team(state, caller, id) is not none { return season }
   fail error.not_found()
 }
 
 pub fn season_to_run(state: State, caller: SignedIn<Text>, id: Str) -> Season {
+  claim succeeds == runs_season(state, caller, id)
+  claim if succeeds { state.seasons.row(id) == result }
+
   season = season_to_view(state, caller, id)
   if not is_instructor(caller, season) { fail error.forbidden("Only the instructor may do that.") }
   season
 }
 
 pub fn site_to_reveal(state: State, caller: SignedIn<Text>, season_id: Str) -> HiddenSite {
-  claim if succeeds {
-    state.seasons.row(season_id) is some(row) and (row.is_closed or row.instructor == caller.id)
-  }
+  claim succeeds
+    == (runs_season(state, caller, season_id)
+      or (is_in_class(state, caller, season_id)
+        and state.seasons.row(season_id)?.is_closed == true))
 
   season = season_to_view(state, caller, season_id)
   if not season.is_closed and not is_instructor(caller, season) {
@@ -58,11 +65,8 @@ pub fn site_to_reveal(state: State, caller: SignedIn<Text>, season_id: Str) -> H
 
 // A team's work is seen by its students and their instructor.
 pub fn team_to_view(state: State, caller: SignedIn<Text>, id: Str) -> Team {
-  claim if succeeds {
-    state.teams.row(id) is some(row)
-      and (state.places.row((caller.id, row.season))?.team == id
-        or state.seasons.row(row.season)?.instructor == caller.id)
-  }
+  claim succeeds == (is_on_team(state, caller, id) or runs_team(state, caller, id))
+  claim if succeeds { state.teams.row(id) == result }
 
   team = error.found(state.teams.get(id))
   is_member = own_team(state, caller, team.season) == id
@@ -71,16 +75,37 @@ pub fn team_to_view(state: State, caller: SignedIn<Text>, id: Str) -> Team {
 }
 
 pub fn team_to_run(state: State, caller: SignedIn<Text>, id: Str) -> Team {
+  claim succeeds == runs_team(state, caller, id)
+
   team = team_to_view(state, caller, id)
   _ = season_to_run(state, caller, team.season)
   team
 }
 
 pub fn team_to_play(state: State, caller: SignedIn<Text>, id: Str) -> Team {
+  claim succeeds == is_on_team(state, caller, id)
+
   team = team_to_view(state, caller, id)
   if own_team(state, caller, team.season) != id {
     fail error.forbidden("Only the team may do that.")
   }
 
   team
+}
+
+spec fn runs_season(state: State, caller: SignedIn<Text>, season_id: Str) -> Bool {
+  state.seasons.row(season_id)?.instructor == caller.id and caller.role > student_role
+}
+
+spec fn is_in_class(state: State, caller: SignedIn<Text>, season_id: Str) -> Bool {
+  state.seasons.row(season_id) is not none and state.places.row((caller.id, season_id)) is not none
+}
+
+spec fn runs_team(state: State, caller: SignedIn<Text>, team_id: Str) -> Bool {
+  state.teams.row(team_id) is some(team) and runs_season(state, caller, team.season)
+}
+
+spec fn is_on_team(state: State, caller: SignedIn<Text>, team_id: Str) -> Bool {
+  state.teams.row(team_id) is some(team)
+    and state.places.row((caller.id, team.season))?.team == team_id
 }
