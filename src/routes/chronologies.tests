@@ -40,3 +40,33 @@ test "a contradiction appears when its contact is dug, and goes when a date is s
     expect ann.get("/chronology").body == clash.body
   })
 }
+
+// The proofs end at the chronology itself, so this follows each field of one into the reply.
+test "a range is sent with the sample and the layers that set each end" {
+  with_server(() => {
+    class = known_season(admin())
+    ann = class.add_player("ann")
+    expect ann.sample("E1", 964).status() == 201
+    ann.date("A1", 419)
+    expect ann.dig("A1", 419).status() == 201
+    class.pass_days(3)
+
+    (results, found) = (ann.get("/samples"), ann.get("/chronology"))
+    youngest = results.int_at("samples.1.age.youngest")
+    oldest = results.int_at("samples.1.age.oldest")
+    expect found.json_at("contacts") == `[{"upper":419,"lower":964}]`
+    expect found.int_at("layers.size") == 2
+    expect found.json_at("layers.0.youngest") == bound_json(youngest, sample: 2, through: [419])
+    expect found.json_at("layers.0.oldest") == bound_json(oldest, sample: 2, through: [419])
+    expect found.int_at("layers.1.layer") == 964
+    expect found.text_at("layers.1.cause") == "flood"
+    expect found.text_at("layers.1.material") == "flood_sand"
+    expect found.json_at("layers.1.youngest")
+      == bound_json(youngest, sample: 2, through: [419, 964])
+    expect found.json_at("layers.1.oldest") == "null"
+  })
+}
+
+fn bound_json(years: Int, sample: Int, take through: List<Int>) -> Text {
+  json.object().put("years", years).put("sample", sample).put("through", through).finish()
+}
