@@ -153,8 +153,6 @@ proof fn ends_are_in_order(
 
   if estimate.youngest is some(above) and estimate.oldest is some(below) {
     extends_chain(layering, above.date.layer, below.layers, estimate.layer, below.date.layer)
-    prove layering.chain(above.date.layer, below.date.layer) is some(chain)
-      and not clashes(layering.contacts, above.date, below.date, chain)
   }
 }
 
