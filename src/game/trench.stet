@@ -142,6 +142,7 @@ pub fn Trench.dig(edit self, season: Season, site: Site, square: Square, layer: 
       and dig.day == season.day
       and dig.square == square
       and dig.removed.layer == layer
+      and (old @surface).get(square) == :soil(dig.removed)
       and not (old self).has_removed(square, dig.removed.level)
       and dig.beneath == site.soil(square, dig.removed.level + 1)?.event.layer
   }
