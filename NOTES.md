@@ -16,7 +16,8 @@
 3. Our date ranges are narrowed only by our own results and the layering that we've uncovered.
 4. When our evidence contradicts itself we're told so, with the layers involved, and never otherwise.
 5. Nobody gets extra digs, tubes or dates, or gets a result before its day.
-6. No team sees another's work, or sees the true history before the season is closed.
+6. No team sees another's work, or sees the true history before the season is closed. Until then,
+   nothing that we're sent gives away buried soil, or more of a tube than opening or dating it shows.
 7. Only our instructor scores our history, and nobody can change it once the answer is out.
 
 ## Other rules
