@@ -86,6 +86,10 @@ pub fn moves_tell_only_what_they_uncover(
     else => false
   }
 
+  // Taking each half for one kind of move at a time keeps the search short.
+  prove found_a_difference or look_alike(ours, theirs, season.day) by { cases move }
+  prove found_a_difference or identical(our_outcome, their_outcome) by { cases move }
+
   proof_only(
     found_a_difference
       or (identical(our_outcome, their_outcome) and look_alike(ours, theirs, season.day))
