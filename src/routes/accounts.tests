@@ -1,5 +1,5 @@
 import server/scenarios
-import ../scenes { admin, appoint, sign_up, with_server }
+import ../scenes { admin, appoint, open_season, sign_up, with_server }
 
 with scenarios
 
@@ -15,5 +15,15 @@ test "only the admin appoints and dismisses instructors" {
     expect lab.put("/accounts/lab/role", `{"role":"student"}`).status() == 403
     expect lab.put("/accounts/ida/role", `{"role":"student"}`).status() == 204
     expect ida.post("/seasons", `{"name":"Fall"}`).status() == 403
+  })
+}
+
+test "an account that's named by an email address can be put on a team, taken off and appointed" {
+  with_server(() => {
+    class = open_season(admin())
+    ann = class.add_player("ann@example.edu")
+    expect ann.get("").json_at("members") == `["ann@example.edu"]`
+    expect class.instructor.delete("{ann.path}/members/ann@example.edu").status() == 204
+    expect appoint("ida@example.edu").post("/seasons", `{"name":"Fall"}`).status() == 201
   })
 }
