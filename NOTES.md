@@ -21,6 +21,8 @@
 7. Only our instructor scores our history, and nobody can change it once the answer is out.
 
 ## Other rules
+- An account's name may be an email address. No name is verified, so ask people for theirs before
+  putting them on a team or appointing them.
 - An instructor may put any account but their own on one of their teams, without asking its owner.
 - A student is on one team in each season. If they're taken off it, its work stays with the team.
 - The admin sees only their own seasons. An instructor who is made a student loses theirs, until

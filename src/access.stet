@@ -2,6 +2,7 @@
 // season or a team gets 404, as if it didn't exist.
 import error
 import server/http { SignedIn, Staff }
+import server/members { Member, Members }
 import ./game/season { Season }
 import ./state { HiddenSite, State, Team }
 
@@ -12,6 +13,11 @@ pub const admin_role = 2
 
 pub fn require_admin(caller: Staff<Text>) {
   if caller.role < admin_role { fail error.forbidden("Only the admin may do that.") }
+}
+
+// No name is verified here, so an email address is a name like any other. `by_name` would skip it.
+pub fn account_named(accounts: Members, name: Str) -> Member {
+  error.found(accounts.any_by_name(name))
 }
 
 // An instructor who is dismissed no longer runs their seasons.

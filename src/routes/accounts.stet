@@ -1,5 +1,4 @@
 // Signing up, logging in and appointing instructors.
-import error
 import json { Json }
 import server/http { Anyone, NoLimit, Request, Response, SignedIn, Staff }
 import server/members
@@ -41,7 +40,7 @@ data NewRole is Json { role: Role }
 fn set_role(caller: Staff<Text>, request: Request, name: Str, new: NewRole) -> Response {
   access.require_admin(caller)
   database.write(request, caller, (_, tx) => {
-    member = error.found(tx.members.by_name(name))
+    member = access.account_named(tx.members, name)
     members.set_role(edit tx, member.id, new.role.rank, members.as_staff(caller), database)
     http.empty(204)
   })

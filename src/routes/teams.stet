@@ -62,7 +62,7 @@ fn show(caller: SignedIn<Text>, id: Str) -> TeamView {
 fn add_member(caller: SignedIn<Text>, request: Request, id: Str, name: Str) -> Response {
   database.write(request, caller, (state, tx) => {
     team = access.team_to_run(state, caller, id)
-    student = error.found(tx.members.by_name(name))
+    student = access.account_named(tx.members, name)
     if student.id == tx.user_id {
       fail error.conflict("You know the answer, so you can't play.", code: "is_instructor")
     }
@@ -80,7 +80,7 @@ fn add_member(caller: SignedIn<Text>, request: Request, id: Str, name: Str) -> R
 fn remove_member(caller: SignedIn<Text>, request: Request, id: Str, name: Str) -> Response {
   database.write(request, caller, (state, tx) => {
     team = access.team_to_run(state, caller, id)
-    student = error.found(tx.members.by_name(name))
+    student = access.account_named(tx.members, name)
     key = (student.id, team.season)
     if state.places.get(key)?.team != id { fail error.not_found() }
     state.places.remove(key)
