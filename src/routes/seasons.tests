@@ -64,3 +64,17 @@ test "each season has a new site, unless it's given an earlier one's seed" {
     expect history_of(open_season(lab)).json_at("oldest_first") != first.json_at("oldest_first")
   })
 }
+
+// A student can test a seed against the surface in about 2 ns, so there have to be too many to try.
+test "a new site's seed has 63 random bits" {
+  with_server(() => {
+    lab = admin()
+    seeds = List.filled_by(40, _ => {
+      history_of(open_season(lab)).text_at("seed").to_int() else panic("a seed is an integer")
+    })
+
+    for bit in 0..63 {
+      expect 0 < seeds.count(seed => (seed >> bit) % 2 == 1) < seeds.size
+    }
+  })
+}
