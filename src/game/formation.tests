@@ -19,6 +19,14 @@ test "a seed decides its site" {
   expect build(Plan {}, 7) != build(Plan {}, 8)
 }
 
+// Each bit that made no difference would halve the search for a season's seed.
+test "each of a seed's 63 bits changes its history" (seed: Seed) {
+  history = build(Plan {}, seed).history()
+  for bit in 0..63 {
+    expect Seed.of(seed ^ (1 << bit)) is some(other) and build(Plan {}, other).history() != history
+  }
+}
+
 test "a usual site has enough to argue over, and its layers' numbers don't give their order" {
   history = build(Plan {}, each(0..200)).history()
   numbers = history.map(event => Int(event.layer))
