@@ -4,10 +4,9 @@ import random { Rng }
 import ./site { Cause, Event, Layer, Material, Site, Soil, Years }
 import ./square { Square, max_side }
 
-// A seed fits in 53 bits, so that a JavaScript client can send back the one that it was given.
-pub const seed_count = 1 << 53
+// A seed can be tested against a site's surface, so there have to be too many to try.
+pub type Seed = Int where 0 <= it
 
-pub type Seed = Int where 0 <= it < seed_count
 pub type Side = Int where 2 <= it <= max_side
 pub type EventCount = Int where 3 <= it <= 40
 

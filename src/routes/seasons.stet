@@ -1,9 +1,9 @@
 // Opening a season and running it.
-import json { Json }
+import json { Json, QuotedInt }
 import server/http { Created, Reply, Request, Response, SignedIn, Staff }
 import server/verbs { Verbs }
 import ../access
-import ../game/formation { Plan, Seed }
+import ../game/formation { Plan }
 import ../game/refusal { or_conflict }
 import ../game/season { Name, Season, Terms }
 import ../game/site { Cause, Event, Layer, Material }
@@ -32,10 +32,18 @@ fn view(id: Str, season: Season, your_team: Text? = none) -> SeasonView {
   SeasonView { id, name, terms, day, is_closed, your_team }
 }
 
-data NewSeason is Json { name: Name, terms: Terms = Terms {}, site: Plan = Plan {}, seed: Seed? }
+// A seed is sent in quotes, since JavaScript would round it. It's read with or without them.
+type QuotedSeed = QuotedInt where Int(it) >= 0, "must be 0 or more"
+
+data NewSeason is Json {
+  name: Name,
+  terms: Terms = Terms {},
+  site: Plan = Plan {},
+  seed: QuotedSeed?,
+}
 
 fn create(caller: Staff<Text>, request: Request, new: NewSeason) -> Response {
-  seed = new.seed else Random.below(formation.seed_count)
+  seed = if new.seed is some(given) { Int(given) } else { Random.below(Int.max_value()) }
   hidden = HiddenSite { plan: new.site, seed, site: formation.build(new.site, seed) }
   database.write(request, caller, (state, tx) => {
     id = tx.new_id()
@@ -83,7 +91,7 @@ fn close(caller: SignedIn<Text>, request: Request, id: Str) -> Response {
 }
 
 data EventView { layer: Layer, cause: Cause, material: Material, age: Int, inherited_years: Int }
-data HistoryView is Json { site: Plan, seed: Int, oldest_first: List<EventView> }
+data HistoryView is Json { site: Plan, seed: QuotedInt, oldest_first: List<EventView> }
 
 fn show_history(caller: SignedIn<Text>, request: Request, id: Str) -> HistoryView {
   database.read(request, state => {
@@ -92,6 +100,6 @@ fn show_history(caller: SignedIn<Text>, request: Request, id: Str) -> HistoryVie
       EventView { layer, cause: material.cause, material, age, inherited_years }
     })
 
-    HistoryView { site: hidden.plan, seed: hidden.seed, oldest_first }
+    HistoryView { site: hidden.plan, seed: QuotedInt(hidden.seed), oldest_first }
   })
 }

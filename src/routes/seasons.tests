@@ -59,7 +59,7 @@ test "each season has a new site, unless it's given an earlier one's seed" {
   with_server(() => {
     lab = admin()
     first = history_of(open_season(lab))
-    again = json.object().put("name", "Fall").put("seed", first.int_at("seed")).finish()
+    again = json.object().put("name", "Fall").put("seed", first.text_at("seed")).finish()
     expect history_of(open_season(lab, again)).body == first.body
     expect history_of(open_season(lab)).json_at("oldest_first") != first.json_at("oldest_first")
   })
@@ -75,6 +75,24 @@ test "a new site's seed has 63 random bits" {
 
     for bit in 0..63 {
       expect 0 < seeds.count(seed => (seed >> bit) % 2 == 1) < seeds.size
+    }
+  })
+}
+
+test "a seed is read with or without quotes, and sent with them" {
+  with_server(() => {
+    lab = admin()
+    for seed in [0, 2, Int.max_value()] {
+      plain = json.object().put("name", "Fall").put("seed", seed).finish()
+      quoted = json.object().put("name", "Fall").put("seed", "{seed}").finish()
+      history = history_of(open_season(lab, plain))
+      expect history.json_at("seed") == json.quote("{seed}")
+      expect history_of(open_season(lab, quoted)).body == history.body
+    }
+
+    for seed in ["-1", "9223372036854775808", "two"] {
+      body = json.object().put("name", "Fall").put("seed", seed).finish()
+      expect lab.post("/seasons", body).status() == 400
     }
   })
 }
