@@ -22,3 +22,24 @@ test "a team revises its proposal until the answer is out" {
     expect class.instructor.get("{ann.path}/proposal").json_at("oldest_first") == "[198,964,419]"
   })
 }
+
+fn stored_bytes() -> Int {
+  scenarios.stored_rows().sum(row => row.key.size + row.value.size)
+}
+
+test "handing in a long argument again and again doesn't store it each time" {
+  with_server(() => {
+    ann = known_season(admin()).add_player("ann")
+    argument = "x".repeat(20_000)
+    body = json.object().put("oldest_first", List.filled(1, 964)).put("argument", argument).finish()
+    expect ann.client.put("{ann.path}/proposal", body).status() == 200
+
+    before = stored_bytes()
+    for key in 0..5 {
+      client = ann.client.with_header("idempotency-key", "key-{key}")
+      expect client.put("{ann.path}/proposal", body).status() == 200
+    }
+
+    expect stored_bytes() - before < argument.size
+  })
+}
