@@ -56,7 +56,10 @@ fn play(edit trench: Trench, season: Season, site: Site, move: Move) -> Response
     :send(number) => samples.play_send(edit trench, season, number)
     :set_aside(number, is_set_aside) =>
       samples.play_set_aside(edit trench, season, number, is_set_aside)
-    :propose(proposal) => proposals.play_proposal(trench, season, proposal)
+    :propose(proposal) => {
+      proposal.check_allowed(season, trench)
+      http.json_of(200, proposals.view(proposal, trench))
+    }
   }
 }
 

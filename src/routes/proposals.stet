@@ -1,12 +1,11 @@
 // Handing in a history. A team may replace its own until the season is closed.
 import error
 import json { Json }
-import server/http { Request, Response, SignedIn }
+import server/http { Request, SignedIn }
 import server/verbs { Verbs }
 import ../access
 import ../game/proposal { Argument, Order, Proposal }
 import ../game/refusal { or_conflict }
-import ../game/season { Season }
 import ../game/site { Layer }
 import ../game/trench { Trench }
 import ../state { database }
@@ -34,19 +33,20 @@ pub fn view(proposal: Proposal, trench: Trench) -> ProposalView {
 
 data NewProposal is Json { oldest_first: Order, argument: Argument }
 
-fn propose(caller: SignedIn<Text>, request: Request, id: Str, new: NewProposal) -> Response {
+fn propose(caller: SignedIn<Text>, request: Request, id: Str, new: NewProposal) -> ProposalView {
   proposal = Proposal { oldest_first: new.oldest_first, argument: new.argument }
-  database.write(request, caller, (state, _) => {
+  _ = database.write(request, caller, (state, _) => {
     season = state.season_of(access.team_to_play(state, caller, id))
-    response = or_conflict(() => play_proposal(state.trench_of(id), season, proposal))
+    or_conflict(() => proposal.check_allowed(season, state.trench_of(id)))
     state.proposals.put(id, proposal)
-    response
+    http.empty(204)
   })
-}
 
-pub fn play_proposal(trench: Trench, season: Season, proposal: Proposal) -> Response {
-  proposal.check_allowed(season, trench)
-  http.json_of(200, view(proposal, trench))
+  // A write's own reply stays in memory for a day in case it's repeated, and this one may be long.
+  database.read(request, state => {
+    _ = access.team_to_view(state, caller, id)
+    view(proposal, state.trench_of(id))
+  })
 }
 
 fn show(caller: SignedIn<Text>, request: Request, id: Str) -> ProposalView {

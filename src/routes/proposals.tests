@@ -1,5 +1,5 @@
 import server/scenarios
-import ../scenes { admin, known_season, with_server }
+import ../scenes { Player, admin, known_season, with_server }
 
 with scenarios
 
@@ -41,5 +41,17 @@ test "handing in a long argument again and again doesn't store it each time" {
     }
 
     expect stored_bytes() - before < argument.size
+  })
+}
+
+test "a late repeat doesn't undo a revision, and a reused key isn't taken for a saved one" {
+  with_server(() => {
+    ann = known_season(admin()).add_player("ann")
+    keyed = Player { ..ann, client: ann.client.with_header("idempotency-key", "key-1") }
+    first = keyed.propose([964])
+    expect ann.propose([964, 419]).status() == 200
+    expect keyed.propose([964]).body == first.body
+    expect keyed.propose([419]).text_at("error") == "key_reused"
+    expect ann.get("/proposal").json_at("oldest_first") == "[964,419]"
   })
 }
