@@ -56,6 +56,15 @@ test "tubes that are sent at once can't overspend the team's dates" {
   })
 }
 
+test "a teammate who sends the last date's tube again is told that it has gone" {
+  with_server(() => {
+    class = known_season(admin())
+    ann = class.add_player("ann")
+    for _ in 0..5 { ann.date("A1", 419) }
+    expect class.enroll("bo", ann.path).post("/samples/5/send").text_at("error") == "already_sent"
+  })
+}
+
 fn sample_with_key(player: Player, key: Int) -> scenarios.Reply {
   client = player.client.with_header("idempotency-key", "key-{key}")
   client.post("{player.path}/samples", target("A1", 419))
