@@ -106,21 +106,26 @@ pub fn Trench.dates_left(self, season: Season) -> Int {
   season.terms.dates - @samples.count(sample => sample.due_on is not none)
 }
 
-spec fn Trench.may_dig(self, season: Season, square: Square, layer: Layer) -> Bool {
+spec fn Trench.can_reach(self, season: Season, square: Square, layer: Layer) -> Bool {
   not season.is_closed
     and season.day <= season.terms.field_days
     and @surface.get(square) is some(:soil(face))
     and face.layer == layer
+}
+
+spec fn Trench.can_reach_sand(self, season: Season, square: Square, layer: Layer) -> Bool {
+  @can_reach(season, square, layer)
+    and @surface.get(square) is some(:soil(face))
+    and face.material is not :clay
+}
+
+spec fn Trench.may_dig(self, season: Season, square: Square, layer: Layer) -> Bool {
+  @can_reach(season, square, layer)
     and @digs.count(dig => dig.day == season.day) < season.terms.digs_per_day
 }
 
 spec fn Trench.may_sample(self, season: Season, square: Square, layer: Layer) -> Bool {
-  not season.is_closed
-    and season.day <= season.terms.field_days
-    and @surface.get(square) is some(:soil(face))
-    and face.layer == layer
-    and face.material is not :clay
-    and @samples.size < season.terms.tubes
+  @can_reach_sand(season, square, layer) and @samples.size < season.terms.tubes
 }
 
 // A move names the layer that it means, so that when two teammates ask for the same dig, the second
@@ -135,6 +140,7 @@ fn Trench.reach(self, square: Square, layer: Layer) -> Face {
 // Removes the top layer from one square.
 pub fn Trench.dig(edit self, season: Season, site: Site, square: Square, layer: Layer) {
   claim succeeds == (old self).may_dig(season, square, layer)
+  claim if fails :no_digs_left { @can_reach(season, square, layer) }
   claim if fails { identical(self, old self) }
   claim if succeeds {
     @digs.last() is some(dig)
@@ -173,6 +179,7 @@ pub fn Trench.take_sample(
   layer: Layer,
 ) -> Int {
   claim succeeds == (old self).may_sample(season, square, layer)
+  claim if fails :no_tubes_left { @can_reach_sand(season, square, layer) }
   claim if fails { identical(self, old self) }
   claim if succeeds {
     @samples.last() is some(taken)
@@ -246,6 +253,7 @@ pub fn Trench.send_sample(edit self, season: Season, number: Int) {
     == (not season.is_closed
       and (old self).has_in_hand(number)
       and (old @samples).count(sample => sample.due_on is not none) < season.terms.dates)
+  claim if fails :no_dates_left { not season.is_closed and @has_in_hand(number) }
   claim if fails { identical(self, old self) } else { @differs_only_in(old self, number) }
   claim if succeeds {
     @samples[number - 1].due_on is some(due)
