@@ -47,14 +47,18 @@ pub fn Sample.material(self) -> Material { @soil.event.material }
 
 pub spec fn Sample.marked(self, is_set_aside: Bool) -> Sample { Sample { ..self, is_set_aside } }
 
-pub fn Sample.open(edit self) {
+pub fn Sample.check_in_hand(self) {
   if @due_on is not none { fail Refusal.already_sent }
+}
+
+pub fn Sample.open(edit self) {
+  @check_in_hand()
   @grains = if @soil.event.inherited_years == 0 { :clean } else { :mixed }
   @has_seen_light = true
 }
 
 pub fn Sample.send(edit self, due_on: Int) {
-  if @due_on is not none { fail Refusal.already_sent }
+  @check_in_hand()
   @due_on = due_on
 }
 

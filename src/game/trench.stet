@@ -264,6 +264,7 @@ pub fn Trench.send_sample(edit self, season: Season, number: Int) {
 
   season.check_open()
   position = @position_of(number)
+  @samples[position].check_in_hand()
   if @dates_left(season) <= 0 { fail Refusal.no_dates_left }
   @samples[position].send(due_on: season.day + season.terms.lab_days)
 }
