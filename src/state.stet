@@ -37,7 +37,7 @@ pub PlaceIndexes is store.Indexes<(Text, Text), Place> {
 
 pub type State {
   pub seasons: store.Table<Text, Season, store.InMemory, SeasonIndexes> = store.Table(),
-  pub sites: store.Table<Text, HiddenSite> = store.Table(),  // by season
+  sites: store.Table<Text, HiddenSite> = store.Table(),  // by season
   pub teams: store.Table<Text, Team, store.InMemory, TeamIndexes> = store.Table(),
   pub places: store.Table<(Text, Text), Place, store.InMemory, PlaceIndexes> = store.Table(),
   pub trenches: store.Table<Text, Trench> = store.Table(),     // by team
@@ -57,7 +57,11 @@ pub fn State.trench_of(self, team_id: Str) -> Trench {
   @trenches.get(team_id) else panic("every team has a trench")
 }
 
-// package.stet lists the modules that may call this.
+pub fn State.bury_site(edit self, season_id: Str, take hidden: HiddenSite) {
+  @sites.insert(season_id, hidden)
+}
+
+// This is the only way to read a site, and package.stet lists the modules that may call it.
 pub fn State.hidden_site(self, season_id: Str) -> HiddenSite {
   @sites.get(season_id) else panic("every season has a site")
 }

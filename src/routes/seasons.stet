@@ -49,7 +49,7 @@ fn create(caller: Staff<Text>, request: Request, new: NewSeason) -> Response {
     id = tx.new_id()
     season = Season { instructor: tx.user_id, name: new.name, terms: new.terms }
     state.seasons.insert(id, season)
-    state.sites.insert(id, hidden)
+    state.bury_site(id, hidden)
     Created(view(id, season)).respond()
   })
 }
