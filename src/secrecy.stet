@@ -6,8 +6,8 @@ import ./game/proposal { Proposal }
 import ./game/refusal { Refusal }
 import ./game/sample { Sample }
 import ./game/season { Season }
-import ./game/site { Site }
-import ./game/trench { Trench }
+import ./game/site { Layer, Material, Site }
+import ./game/trench { Surface, Trench }
 import ./routes/chronologies
 import ./routes/proposals
 import ./routes/samples
@@ -67,6 +67,11 @@ fn outcome_of(edit trench: Trench, season: Season, site: Site, move: Move) -> Ou
   :replied(play(edit trench, season, site, move) catch refusal { return :refused(refusal) })
 }
 
+// All that a dig may show of the soil that it uncovers, whatever else a Face comes to hold.
+fn look_of(top: Surface) -> (Layer, Material, Int)? {
+  if top is :soil(face) { (face.layer, face.material, face.thickness_cm) } else { none }
+}
+
 // A move is refused in the same way on both sites. If it's accepted, it has the same reply and
 // leaves the trenches alike, unless it has uncovered soil or grains that differ.
 pub fn moves_tell_only_what_they_uncover(
@@ -84,7 +89,7 @@ pub fn moves_tell_only_what_they_uncover(
   our_outcome = outcome_of(edit ours, season, our_site, move)
   their_outcome = outcome_of(edit theirs, season, their_site, move)
   found_a_difference = our_outcome is :replied(_) and their_outcome is :replied(_) and match move {
-    :dig(target) => ours.surface[target.square] != theirs.surface[target.square]
+    :dig(target) => look_of(ours.surface[target.square]) != look_of(theirs.surface[target.square])
     :open(number) => ours.samples[number - 1].grains != theirs.samples[number - 1].grains
     else => false
   }
