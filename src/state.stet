@@ -86,13 +86,15 @@ pub State is saved_state.Stored {
   }
 }
 
-// Each trench is dug in its own season's site, which the claims on taking a sample rely on.
+// Each trench is dug in its own season's site, which the claims on taking a sample rely on, and its
+// tubes hold that site's soil.
 spec fn State.has_true_trenches(self) -> Bool {
   every id: Text {
     if @trenches.row(id) is some(trench) {
       @teams.row(id) is some(team)
         and @sites.row(team.season) is some(hidden)
         and trench.is_dug_in(hidden.site)
+        and every sample in trench.samples { sample.is_from(hidden.site) }
     }
   }
 }
