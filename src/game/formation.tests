@@ -34,6 +34,15 @@ test "a usual site has enough to argue over, and its layers' numbers don't give 
   expect not numbers.is_sorted() and not numbers.reversed().is_sorted()
 }
 
+test "blown sand is always clean, flood sand is mixed 3 times in 10, and backfill 9" {
+  events = List.filled_by(1_000, seed => build(Plan {}, seed)).flat_map(site => site.history())
+  (material, low, high) =
+    each((Material.blown_sand, 0, 0), (Material.flood_sand, 27, 33), (Material.backfill, 87, 93))
+  layers = events.filter(event => event.material == material)
+  mixed = layers.count(event => event.inherited_years > 0)
+  expect low <= (mixed * 100).ceil_div(layers.size) <= high
+}
+
 fn after_cut(depth_cm: Int) -> List<Int> {
   event = Event { layer: Layer(100), material: :clay, age: 500 }
   var stack = [5, 10].map(thickness_cm => Soil { event, thickness_cm })

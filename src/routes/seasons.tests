@@ -1,5 +1,5 @@
 import server/scenarios { anonymous }
-import ../scenes { Class, admin, open_season, sign_up, with_server }
+import ../scenes { Class, admin, known_season, open_season, sign_up, with_server }
 
 with scenarios
 
@@ -54,6 +54,13 @@ test "students see the true history only once the season is closed" {
 }
 
 fn history_of(class: Class) -> scenarios.Reply { class.instructor.get("{class.path}/history") }
+
+test "the history gives a layer's true age, and how much older its sand seems" {
+  with_server(() => {
+    expect history_of(known_season(admin())).json_at("oldest_first.7")
+      == `{"layer":198,"cause":"flood","material":"flood_sand","age":1733,"inherited_years":1323}`
+  })
+}
 
 test "each season has a new site, unless it's given an earlier one's seed" {
   with_server(() => {

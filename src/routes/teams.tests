@@ -1,5 +1,5 @@
 import server/scenarios
-import ../scenes { admin, appoint, open_season, with_server }
+import ../scenes { Player, admin, appoint, known_season, open_season, with_server }
 
 with scenarios
 
@@ -32,6 +32,17 @@ test "a student is on one team at a time, and only the instructor moves them" {
     expect class.instructor.delete("{ann.path}/members/ann").status() == 204
     expect ann.get("").status() == 404
     expect class.instructor.put("{bo.path}/members/ann", "").status() == 204
+  })
+}
+
+test "a student who has left a team can't see its work by repeating a request" {
+  with_server(() => {
+    class = known_season(admin())
+    ann = class.add_player("ann")
+    keyed = Player { ..ann, client: ann.client.with_header("idempotency-key", "key-1") }
+    expect keyed.dig("E1", 964).status() == 201
+    expect class.instructor.delete("{ann.path}/members/ann").status() == 204
+    expect keyed.dig("E1", 964).text_at("error") == "already_done"
   })
 }
 
