@@ -9,6 +9,15 @@
   with the true one to help, but it can't judge an argument.
 - **May a good sample's range miss?** A real one does now and then. Here it never does, so that a
   contradiction always has a cause that students can find.
+- **Should a short seed be refused?** Here an instructor may choose any, which suits a demonstration.
+  But a student who knows how sites are built can find a short one, and so the true history.
+- **Does light go on into the next layer?** Here it doesn't: covered soil stays dark, however thin its
+  cover and however long that lies open. The alternative counts depth from the surface.
+- **Who finishes a season whose instructor has gone?** Here nobody can close or score it, and no
+  password can be changed or reset. The alternative is to let the admin hand a season over.
+- **Should one account's share of memory be capped?** Here an instructor who uses all their seasons
+  and teams takes about 1 GB, and a student on a team can hold tens of MB for a day with 100,000
+  idempotency keys. Lower limits would suit a small server.
 
 ## Rules that must always hold
 1. Soil that we've removed is gone for good. We can never dig it or sample it again.
@@ -32,6 +41,8 @@
   tubes, and revise their proposal, and the instructor goes on beginning days.
 - Asking for the day that it already is does nothing, and nor does closing a closed season.
 - A season can be closed on any day. Results that are still at the laboratory then never arrive.
+  Teams and students can still be added afterward, and can read the history but not play.
+- A proposal that's repeated under its idempotency key is compared with the trench as it is by then.
 - Trying to sample clay is refused, and costs no tube. A tube that has been sent can't be opened.
 - The same layer in the same square always gives the same range, for every team.
 - A contact counts only once the team has dug through it. Layers that lie side by side show nothing.
