@@ -1,23 +1,7 @@
 # Notes
 
 ## Open questions for the owner
-- **Do teams share one trench?** Here each team digs its own copy of the season's site, so that no
-  team can destroy another's evidence and their scores can be compared.
-- **Is a day a real day?** Here it's a turn, which the instructor ends. A season can then fill one
-  class or a whole term.
-- **Who works out a score?** Here the instructor gives it. The service compares the proposed order
-  with the true one to help, but it can't judge an argument.
-- **May a good sample's range miss?** A real one does now and then. Here it never does, so that a
-  contradiction always has a cause that students can find.
-- **Should a short seed be refused?** Here an instructor may choose any, which suits a demonstration.
-  But a student who knows how sites are built can find a short one, and so the true history.
-- **Does light go on into the next layer?** Here it doesn't: covered soil stays dark, however thin its
-  cover and however long that lies open. The alternative counts depth from the surface.
-- **Who finishes a season whose instructor has gone?** Here nobody can close or score it, and no
-  password can be changed or reset. The alternative is to let the admin hand a season over.
-- **Should one account's share of memory be capped?** Here an instructor who uses all their seasons
-  and teams takes about 1 GB, and a student on a team can hold tens of MB for a day with 100,000
-  idempotency keys. Lower limits would suit a small server.
+None.
 
 ## Rules that must always hold
 1. Soil that we've removed is gone for good. We can never dig it or sample it again.
@@ -28,8 +12,36 @@
 6. No team sees another's work, or sees the true history before the season is closed. Until then,
    nothing that we're sent gives away buried soil, or more of a tube than opening or dating it shows.
 7. Only our instructor scores our history, and nobody can change it once the answer is out.
+8. A supported finding is true of every history that fits our dug contacts and the cited results that
+   count. A refuted one is true of none that fits our chronology and contacts.
+9. A misled finding always names a sample of mixed sand that we cited.
+10. Until the season closes, findings tell us nothing that our own trench and results don't.
 
 ## Other rules
+The owner has settled these eight:
+- Each team digs its own copy of the season's site.
+- A day is a turn, which the instructor ends.
+- The instructor gives the score. The service's comparisons with the true history only help.
+- A good sample's range never misses.
+- An instructor may choose any seed, even a short one that a student could work out.
+- Light doesn't go on into the next layer. Covered soil stays dark, however thin its cover and however
+  long that lies open.
+- Nobody can close or score a season whose instructor has gone, and no password can be changed or
+  reset.
+- One account's share of memory isn't capped. An instructor who uses all their seasons and teams takes
+  about 1 GB, and a student on a team can hold tens of MB for a day with 100,000 idempotency keys.
+
+On findings:
+- A null in place of `findings`, or of any field of a finding, gets 400. Leave the field out instead.
+- Any whole number that isn't one of the team's tubes gets `no_such_sample`, even 0 or less.
+- A reply repeats a finding's `samples` in the order given, or as `[]`, and omits an end that it omits.
+- A layer is strictly older than one that lies on it, so a chain shows an order whatever the ranges.
+  If several chains show it, `through` is one of them, and not always the shortest.
+- `misled_by` lists every mixed sample that the finding rests on, even one whose end is true.
+- An instructor sees verdicts and tallies before the season is closed, as with the rest of an
+  assessment. The reply to making a team has no tally.
+
+On the rest:
 - An account's name may be an email address. No name is verified, so ask people for theirs before
   putting them on a team or appointing them.
 - An instructor may put any account but their own on one of their teams, without asking its owner.
@@ -42,7 +54,7 @@
 - Asking for the day that it already is does nothing, and nor does closing a closed season.
 - A season can be closed on any day. Results that are still at the laboratory then never arrive.
   Teams and students can still be added afterward, and can read the history but not play.
-- A proposal that's repeated under its idempotency key is compared with the trench as it is by then.
+- A proposal that's repeated under its idempotency key is judged by the evidence as it is by then.
 - Trying to sample clay is refused, and costs no tube. A tube that has been sent can't be opened.
 - The same layer in the same square always gives the same range, for every team.
 - A contact counts only once the team has dug through it. Layers that lie side by side show nothing.
