@@ -1,4 +1,5 @@
 // A team's case for the order in which the site was formed.
+import ./finding { Finding }
 import ./layering { Layering }
 import ./refusal { Refusal }
 import ./season { Season }
@@ -10,19 +11,53 @@ pub type Order = List<Layer> where not it.is_empty(), "must list a layer"
 pub type Argument = Text
   where not it.is_blank() and it.size <= 20_000, "must have 1 to 20,000 bytes"
 
-pub data Proposal { oldest_first: Order, argument: Argument }
+pub data Proposal { oldest_first: Order, argument: Argument, findings: List<Finding> = [] }
 
 // A buried layer is refused in the same way as one that doesn't exist, so guessing finds nothing.
 pub fn Proposal.check_allowed(self, season: Season, trench: Trench) {
   claim succeeds
     == (not season.is_closed
       and @oldest_first.all_distinct(layer => layer)
-      and every layer in @oldest_first { trench.has_found(layer) })
+      and (every layer in @oldest_first { trench.has_found(layer) })
+      and names_found_layers(@findings, trench)
+      and cites_taken_tubes(@findings, trench)
+      and has_no_repeats(@findings))
 
   season.check_open()
   known = trench.layers()
   if not @oldest_first.all(layer => known.has(layer)) { fail Refusal.unknown_layer }
   if Set.of(@oldest_first).size != @oldest_first.size { fail Refusal.repeated_layer }
+
+  subjects = @findings.map(finding => finding.subject())
+  if not subjects.all(((first, second)) => known.has(first) and known.has(second)) {
+    fail Refusal.unknown_layer
+  }
+
+  if not @findings.all(finding => finding.samples.all(number => trench.has_sample(number))) {
+    fail Refusal.no_such_sample
+  }
+
+  if Set.of(subjects).size != subjects.size { fail Refusal.repeated_finding }
+}
+
+spec fn names_found_layers(findings: [Finding], trench: Trench) -> Bool {
+  every finding in findings {
+    every layer: Layer {
+      if finding.names(layer) { trench.has_found(layer) }
+    }
+  }
+}
+
+spec fn cites_taken_tubes(findings: [Finding], trench: Trench) -> Bool {
+  every finding in findings {
+    every number in finding.samples { 1 <= number <= trench.samples.size }
+  }
+}
+
+spec fn has_no_repeats(findings: [Finding]) -> Bool {
+  every i in 0..findings.size {
+    every j in 0..i { not findings[i].repeats(findings[j]) }
+  }
 }
 
 // For each pair that's in the wrong order by the team's own digging, the chain of layers that shows

@@ -1,27 +1,31 @@
 // Why the game won't allow a move. A case's name is the code that a client is sent.
 import error
 
-pub table Refusal | message: error.Sentence {
-  season_closed   | "The season is closed."
-  not_tomorrow    | "A season moves on by one day at a time."
-  fieldwork_over  | "The last field day has passed."
-  outside_site    | "The site has no such square."
-  soil_removed    | "That soil has been removed for good."
-  not_at_surface  | "That layer isn't at the surface of that square."
-  no_digs_left    | "Your team has used all of today's digs."
-  no_sand         | "That layer has no sand to date."
-  no_tubes_left   | "Your team has used all of its tubes."
-  no_such_sample  | "Your team has no such sample."
-  already_sent    | "That sample has gone to the laboratory."
-  no_dates_left   | "Your team has used all of its dates."
-  unknown_layer   | "Your team hasn't uncovered one of those layers."
-  repeated_layer  | "A history lists each layer once."
+pub table Refusal  | message: error.Sentence {
+  season_closed    | "The season is closed."
+  not_tomorrow     | "A season moves on by one day at a time."
+  fieldwork_over   | "The last field day has passed."
+  outside_site     | "The site has no such square."
+  soil_removed     | "That soil has been removed for good."
+  not_at_surface   | "That layer isn't at the surface of that square."
+  no_digs_left     | "Your team has used all of today's digs."
+  no_sand          | "That layer has no sand to date."
+  no_tubes_left    | "Your team has used all of its tubes."
+  no_such_sample   | "Your team has no such sample."
+  already_sent     | "That sample has gone to the laboratory."
+  no_dates_left    | "Your team has used all of its dates."
+  unknown_layer    | "Your team hasn't uncovered one of those layers."
+  repeated_layer   | "A history lists each layer once."
+  repeated_finding | "A proposal has one finding at most for each layer's age and each pair's order."
+}
+
+pub fn Refusal.to_error(self, status: u16) -> error.Error {
+  error.new(status, @message, code: "{self}")
 }
 
 // Makes a move for a route, and turns a refusal into a 409, or a 404 if its path names nothing.
 pub fn or_conflict<T>(move: fn() -> T fails Refusal) -> T {
   move() catch refusal {
-    status: u16 = if refusal is :no_such_sample { 404 } else { 409 }
-    fail error.new(status, refusal.message, code: "{refusal}")
+    fail refusal.to_error(if refusal is :no_such_sample { 404 } else { 409 })
   }
 }

@@ -221,8 +221,10 @@ pub fn Trench.take_sample(
 }
 
 // Samples are numbered from 1.
+pub fn Trench.has_sample(self, number: Int) -> Bool { 1 <= number <= @samples.size }
+
 fn Trench.position_of(self, number: Int) -> Int {
-  if not (1 <= number <= @samples.size) { fail Refusal.no_such_sample }
+  if not @has_sample(number) { fail Refusal.no_such_sample }
   number - 1
 }
 

@@ -5,10 +5,10 @@ import server/http { Request, SignedIn }
 import server/verbs { Verbs }
 import ../access
 import ../game/proposal { Argument, Order, Proposal }
-import ../game/refusal { or_conflict }
 import ../game/site { Layer }
 import ../game/trench { Trench }
 import ../state { database }
+import ./findings { NewFinding }
 
 pub fn add_routes(edit router: http.Router<Text>) {
   router.write("PUT /teams/:id/proposal", propose)
@@ -20,6 +20,7 @@ pub data ProposalView is Json {
   argument: Text,
   left_out: List<Layer>,
   against_layering: List<List<Layer>>,
+  findings: List<findings.Fields>,
 }
 
 pub fn view(proposal: Proposal, trench: Trench) -> ProposalView {
@@ -28,16 +29,26 @@ pub fn view(proposal: Proposal, trench: Trench) -> ProposalView {
     argument: proposal.argument,
     left_out: trench.layers().keys().filter(layer => not proposal.oldest_first.has(layer)),
     against_layering: proposal.against_layering(trench),
+    findings: proposal.findings.map(findings.to_fields),
   }
 }
 
-data NewProposal is Json { oldest_first: Order, argument: Argument }
+type NewFindings = List<NewFinding> where it.size <= 100, "must list at most 100 findings"
+
+data NewProposal is Json { oldest_first: Order, argument: Argument, findings: NewFindings = [] }
 
 fn propose(caller: SignedIn<Text>, request: Request, id: Str, new: NewProposal) -> ProposalView {
-  proposal = Proposal { oldest_first: new.oldest_first, argument: new.argument }
+  proposal = Proposal {
+    oldest_first: new.oldest_first,
+    argument: new.argument,
+    findings: new.findings.map(findings.from_fields),
+  }
+
   _ = database.write(request, caller, (state, _) => {
     season = state.season_of(access.team_to_play(state, caller, id))
-    or_conflict(() => proposal.check_allowed(season, state.trench_of(id)))
+
+    // The path names no tube here, so one that's missing isn't a 404.
+    proposal.check_allowed(season, state.trench_of(id)) catch refusal { fail refusal.to_error(409) }
     state.proposals.put(id, proposal)
     http.empty(204)
   })

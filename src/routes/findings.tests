@@ -1,0 +1,121 @@
+import server/scenarios
+import ../scenes { Class, Player, admin, open_season, with_server }
+
+with scenarios
+
+// Tubes 1 to 4 are from 964, 198, 703 and 460, down E1, and tube 5 is from 419 in A1. On day 4 they
+// give 1290-1470, 2780-3150, 1680-1900, 4050-4580 and 820-940.
+fn send_five_tubes() -> (Class, Player) {
+  class = open_season(admin(), `{"name":"Spring","seed":2,"terms":{"digs_per_day":10}}`)
+  ann = class.add_player("ann")
+  for layer in [964, 198, 703, 460] {
+    ann.date("E1", layer)
+    expect ann.dig("E1", layer).status() == 201
+  }
+
+  ann.date("A1", 419)
+  (class, ann)
+}
+
+const a = `{"older":703,"younger":964}`
+const b = `{"older":964,"younger":419,"samples":[5,1]}`
+const c = `{"layer":198,"youngest":1290,"oldest":1900,"samples":[1,3]}`
+const d = `{"layer":543,"youngest":4000,"samples":[1,4]}`
+const e = `{"older":198,"younger":419}`
+const f = `{"layer":964,"oldest":1289}`
+const g = `{"older":460,"younger":543,"samples":[4]}`
+const a_to_g = [a, b, c, d, e, f, g]
+
+fn state(player: Player, findings: [Str]) -> scenarios.Reply {
+  player.argue([703, 198, 964], findings)
+}
+
+test "findings are listed as they were given, and a new proposal replaces them all" {
+  with_server(() => {
+    (_, ann) = send_five_tubes()
+    reply = state(ann, a_to_g)
+    expect reply.int_at("findings.size") == 7
+    for i, given in a_to_g {
+      expect reply.json_at("findings.{i}").starts_with(given.trim_suffix("}"))
+    }
+
+    expect ann.get("/proposal").body == reply.body
+    expect ann.propose([703, 198, 964]).json_at("findings") == "[]"
+    expect ann.get("/proposal").json_at("findings") == "[]"
+  })
+}
+
+test "findings are refused in order, wherever they are in the list, and the proposal stays" {
+  with_server(() => {
+    (class, ann) = send_five_tubes()
+    saved = state(ann, a_to_g).body
+    (buried, unreal) = (`{"layer":712,"oldest":9000}`, `{"layer":5,"oldest":9000}`)
+    untaken = `{"older":964,"younger":419,"samples":[6]}`
+    refusals: List<(List<Str>, Str)> = [
+      ([buried], "unknown_layer"),
+      ([`{"older":712,"younger":964}`], "unknown_layer"),
+      ([`{"older":198,"younger":712}`], "unknown_layer"),
+      ([untaken], "no_such_sample"),
+      ([`{"layer":198,"oldest":1,"samples":[0]}`], "no_such_sample"),
+      ([a, `{"older":964,"younger":703}`], "repeated_finding"),
+      ([c, a, `{"layer":198,"oldest":1}`], "repeated_finding"),
+      ([a, a, untaken, buried], "unknown_layer"),
+      ([a, a, untaken], "no_such_sample"),
+    ]
+
+    for (findings, code) in refusals {
+      refused = state(ann, findings)
+      expect refused.status() == 409 and refused.text_at("error") == code
+      expect ann.get("/proposal").body == saved
+    }
+
+    expect state(ann, [buried]).body == state(ann, [unreal]).body
+    expect ann.argue([964, 964], [buried]).text_at("error") == "repeated_layer"
+
+    keyed = Player { ..ann, client: ann.client.with_header("idempotency-key", "key-1") }
+    for _ in 0..2 {
+      expect state(keyed, [buried]).text_at("error") == "unknown_layer"
+    }
+
+    class.close()
+    expect state(ann, [buried]).text_at("error") == "season_closed"
+  })
+}
+
+const misshapen = [
+  `{"layer":198}`,
+  `{"layer":198,"youngest":2,"oldest":1}`,
+  `{"layer":198,"youngest":-1}`,
+  `{"layer":198,"oldest":100001}`,
+  `{"layer":198,"oldest":1.5}`,
+  `{"layer":198,"youngest":null,"oldest":1}`,
+  `{"layer":198,"oldest":1,"older":703}`,
+  `{"youngest":1,"oldest":2}`,
+  `{"older":703}`,
+  `{"older":703,"younger":703}`,
+  `{"older":703,"younger":964,"layer":198}`,
+  `{"older":703,"younger":964,"oldest":1}`,
+  `{"older":703,"younger":964,"standing":"supported"}`,
+  `{"older":964,"younger":419,"samples":[1,1]}`,
+  `{"older":964,"younger":419,"samples":[1,2,3,4,5,6,7,8,9,10,11]}`,
+  `{"older":964,"younger":419,"samples":null}`,
+  `{}`,
+  `null`,
+]
+
+test "a finding of any other shape gets 400, as do more than 100" {
+  with_server(() => {
+    (_, ann) = send_five_tubes()
+    widest = `{"layer":198,"youngest":0,"oldest":100000,"samples":[]}`
+    expect state(ann, [widest, `{"layer":964,"youngest":7,"oldest":7}`]).status() == 200
+
+    saved = state(ann, a_to_g).body
+    for finding in misshapen { expect state(ann, [finding]).status() == 400 }
+    expect state(ann, List.filled(100, a)).text_at("error") == "repeated_finding"
+    expect state(ann, List.filled(101, a)).status() == 400
+
+    null_list = `{"oldest_first":[964],"argument":"So.","findings":null}`
+    expect ann.client.put("{ann.path}/proposal", null_list).status() == 400
+    expect ann.get("/proposal").body == saved
+  })
+}
