@@ -28,16 +28,22 @@ pub fn combine(contacts: [Contact], dates: [Date], layers: [Layer]) -> Chronolog
 
   layering = Layering(contacts)
   contradictions = find_contradictions(layering, dates)
-  undisputed = dates.filter(date => {
-    not contradictions.any(found => found.upper == date or found.lower == date)
-  })
-
+  undisputed = without_disputed(dates, contradictions)
   estimates = layers.map(layer => estimate_age(layering, undisputed, layer))
   prove every estimate in estimates { estimate.allows_an_age() } by {
     ends_are_in_order(layering, dates, contradictions, estimate)
   }
 
   Chronology { estimates, contradictions }
+}
+
+// The dates that `combine` narrows its ranges by.
+pub fn undisputed_dates(layering: Layering, dates: [Date]) -> List<Date> {
+  without_disputed(dates, find_contradictions(layering, dates))
+}
+
+fn without_disputed(dates: [Date], contradictions: [Contradiction]) -> List<Date> {
+  dates.filter(date => not contradictions.any(found => found.upper == date or found.lower == date))
 }
 
 fn find_contradictions(layering: Layering, dates: [Date]) -> List<Contradiction> {
@@ -51,7 +57,8 @@ fn compare(layering: Layering, upper: Date, lower: Date) -> Contradiction? {
   Contradiction { upper, lower, layers: try layering.chain(upper.layer, lower.layer) }
 }
 
-fn estimate_age(layering: Layering, dates: [Date], layer: Layer) -> Estimate {
+// Of several dates that give the same end, the first is taken.
+pub fn estimate_age(layering: Layering, dates: [Date], layer: Layer) -> Estimate {
   claim result.layer == layer and is_supported(layering.contacts, dates, result)
   claim is_narrowest(layering.contacts, dates, result)
 

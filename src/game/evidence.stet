@@ -1,5 +1,6 @@
 // What a team can conclude from its own trench. Nothing here is given the site.
 import ./chronology { Chronology, Date }
+import ./layering { Layering }
 import ./sample { Sample }
 import ./site { Layer }
 import ./trench { Trench }
@@ -14,6 +15,15 @@ pub fn chronology_on(day: Int, trench: Trench) -> Chronology {
   }
 
   chronology.combine(trench.contacts(), dates_on(day, trench), trench.layers().keys())
+}
+
+// What a team's chronology is made from. `dates` has the results that count, in number order.
+pub data Evidence { layering: Layering, dates: List<Date> }
+
+pub fn evidence_on(day: Int, trench: Trench) -> Evidence {
+  layering = Layering(trench.contacts())
+  dates = chronology.undisputed_dates(layering, dates_on(day, trench))
+  Evidence { layering, dates }
 }
 
 // The results that have come back, apart from those that the team has set aside.
