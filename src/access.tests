@@ -7,13 +7,18 @@ import server/scenarios { Reply, TestClient, anonymous }
 import server/two_worlds
 import ./scenes { Class, Player, admin, appoint, known_season, sign_up, with_server }
 
+const each_form = [
+  `{"layer":964,"youngest":900,"oldest":2000,"samples":[1]}`,
+  `{"older":964,"younger":419}`,
+]
+
 fn do_fieldwork(class: Class, player: Player) {
   player.date("E1", 964)
   expect player.dig("E1", 964).status() == 201
   for _ in 0..2 { expect player.sample("E1", 198).status() == 201 }
   expect player.post("/samples/2/open").status() == 200
   class.pass_days(3)
-  expect player.propose([198, 964]).status() == 200
+  expect player.argue([198, 964], each_form).status() == 200
 }
 
 // An instructor and their students, with one season that's been scored and one that's under way.
@@ -21,7 +26,8 @@ fn set_up_class(name: Str) -> Customer {
   instructor = appoint(name)
   past = known_season(instructor)
   graduate = past.add_player("{name}_graduate")
-  expect graduate.propose([964]).status() == 200
+  graduate.date("E1", 964)
+  expect graduate.argue([964], each_form).status() == 200
   past.close()
   expect instructor.put("{graduate.path}/score", `{"points":50}`).status() == 204
 
@@ -66,7 +72,7 @@ test "a team can't tell what a rival has done" with scenarios {
     _ = worlds.secretly(owner: ann.client, outsiders: [bo.client, anonymous()], () => match move {
       "dig" => ann.dig("E1", 964)
       "sample" => ann.sample("E1", 964)
-      else => ann.propose([964])
+      else => ann.argue([964], [`{"older":964,"younger":419}`])
     })
 
     do_fieldwork(class, bo)
@@ -96,8 +102,18 @@ fn guess_at_buried_soil(player: Player) {
     }
   }
 
-  for layer in [781, 800, 314] { expect player.propose([layer, 992]).status() == 409 }
+  for layer in [781, 800, 314] {
+    expect player.propose([layer, 992]).status() == 409
+    expect player.argue([992], ["\{\"older\":{layer},\"younger\":992}"]).status() == 409
+  }
 }
+
+// Any result would settle these ages, so their standing would show one that came too soon.
+const findings_without_results = [
+  `{"older":461,"younger":992}`,
+  `{"layer":461,"youngest":0,"samples":[1,2,3,4,5]}`,
+  `{"layer":992,"oldest":2000,"samples":[1,2,3,4,5]}`,
+]
 
 // This ends on day 8. Tubes 1 and 2 are then sealed, 3 and 4 are due tomorrow, and 5 has come back
 // ruined, which mustn't give its age away either.
@@ -116,9 +132,12 @@ fn work_without_results(class: Class, player: Player) {
   }
 
   expect player.post("/samples/3/open").status() == 409
-  expect player.propose([992, 461]).status() == 200
+  expect player.argue([992, 461], findings_without_results).status() == 200
   class.pass_days(2)
   expect player.get("/samples").text_at("samples.4.status") == "exposed_to_light"
+  for i in [1, 2] {
+    expect player.get("/proposal").text_at("findings.{i}.standing") == "unsupported"
+  }
 }
 
 fn play_on_twin_sites(edit worlds: two_worlds.Worlds) {

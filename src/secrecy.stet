@@ -35,7 +35,7 @@ pub proof fn reads_tell_nothing(ours: Trench, theirs: Trench, season: Season, pr
   claim identical(trenches.view(ours, season), trenches.view(theirs, season))
   claim samples.list_view(ours, season) == samples.list_view(theirs, season)
   claim chronologies.view(ours, season) == chronologies.view(theirs, season)
-  claim proposals.view(proposal, ours) == proposals.view(proposal, theirs)
+  claim proposals.view(proposal, ours, season) == proposals.view(proposal, theirs, season)
 }
 
 pub type Move =
@@ -58,7 +58,7 @@ fn play(edit trench: Trench, season: Season, site: Site, move: Move) -> Response
       samples.play_set_aside(edit trench, season, number, is_set_aside)
     :propose(proposal) => {
       proposal.check_allowed(season, trench)
-      http.json_of(200, proposals.view(proposal, trench))
+      http.json_of(200, proposals.view(proposal, trench, season))
     }
   }
 }

@@ -1,9 +1,11 @@
 // A team's case for the order in which the site was formed.
+import ./evidence { evidence_on }
 import ./finding { Finding }
 import ./layering { Layering }
 import ./refusal { Refusal }
 import ./season { Season }
 import ./site { Layer }
+import ./standing { Judgment }
 import ./trench { Trench }
 
 pub type Order = List<Layer> where not it.is_empty(), "must list a layer"
@@ -70,4 +72,11 @@ pub fn Proposal.against_layering(self, trench: Trench) -> List<List<Layer>> {
   }
 
   chains
+}
+
+// Each finding in the order given, with how it stands on that day.
+pub fn Proposal.judged_findings(self, day: Int, trench: Trench) -> List<(Finding, Judgment)> {
+  if @findings.is_empty() { return [] }  // The evidence takes a while to work out.
+  known = evidence_on(day, trench)
+  @findings.map(finding => (finding, standing.judge(finding, known)))
 }

@@ -1,7 +1,9 @@
 // A finding's JSON, in requests and replies.
+import format { Flat }
 import json { Json }
 import ../game/finding { Age, Citations, Finding, Sequence, StatedYears, Statement, is_range }
 import ../game/site { Layer }
+import ../game/standing { Judgment, Standing }
 
 // The two forms have no tag, so they're told apart by which fields they have.
 pub data Fields {
@@ -34,10 +36,22 @@ pub fn from_fields(new: NewFinding) -> Finding {
   Finding { statement, samples: new.samples }
 }
 
-pub fn to_fields(finding: Finding) -> Fields {
+fn to_fields(finding: Finding) -> Fields {
   samples = finding.samples
   match finding.statement {
     :order(Sequence { older, younger }) => Fields { older, younger, samples }
     :age(Age { layer, youngest, oldest }) => Fields { layer, youngest, oldest, samples }
   }
+}
+
+pub data FindingView is Json {
+  stated: Flat<Fields>,
+  standing: Standing,
+  through: List<Layer>,
+  rests_on: List<Int>,
+}
+
+pub fn view(finding: Finding, judgment: Judgment) -> FindingView {
+  Judgment { standing, through, rests_on } = judgment
+  FindingView { stated: Flat(to_fields(finding)), standing, through, rests_on }
 }

@@ -1,4 +1,4 @@
-import server/scenarios
+import server/scenarios { Reply, kill, start }
 import ../scenes { Class, Player, admin, open_season, with_server }
 
 with scenarios
@@ -26,9 +26,7 @@ const f = `{"layer":964,"oldest":1289}`
 const g = `{"older":460,"younger":543,"samples":[4]}`
 const a_to_g = [a, b, c, d, e, f, g]
 
-fn state(player: Player, findings: [Str]) -> scenarios.Reply {
-  player.argue([703, 198, 964], findings)
-}
+fn state(player: Player, findings: [Str]) -> Reply { player.argue([703, 198, 964], findings) }
 
 test "findings are listed as they were given, and a new proposal replaces them all" {
   with_server(() => {
@@ -117,5 +115,65 @@ test "a finding of any other shape gets 400, as do more than 100" {
     null_list = `{"oldest_first":[964],"argument":"So.","findings":null}`
     expect ann.client.put("{ann.path}/proposal", null_list).status() == 400
     expect ann.get("/proposal").body == saved
+  })
+}
+
+// Each finding's standing, `through` and `rests_on`.
+fn standings(reply: Reply) -> List<Text> {
+  List.filled_by(reply.int_at("findings.size"), i => {
+    (through, rests_on) =
+      (reply.json_at("findings.{i}.through"), reply.json_at("findings.{i}.rests_on"))
+    "{reply.text_at("findings.{i}.standing")} {through} {rests_on}"
+  })
+}
+
+const unsupported = "unsupported [] []"
+
+fn set_aside(player: Player, number: Int) {
+  expect player.client.put("{player.path}/samples/{number}/set-aside", "").status() == 200
+}
+
+test "a finding's standing follows the evidence, without being proposed again" {
+  with_server(() => {
+    (class, ann) = send_five_tubes()
+    var expected: List<Text> = List.filled(7, unsupported)
+    expected[0] = "supported [964,198,703] []"
+    expected[6] = "refuted [460,543] []"
+    expect standings(state(ann, a_to_g)) == expected
+
+    // C's tube 3 is in a contradiction with tube 2, and E cites nothing.
+    class.pass_days(3)
+    expected[1] = "supported [] [1,5]"
+    expected[3] = "supported [] [4]"
+    expected[5] = "refuted [] [1]"
+    expect standings(ann.get("/proposal")) == expected
+
+    set_aside(ann, 2)
+    expected[2] = "supported [] [1,3]"
+    expect standings(ann.get("/proposal")) == expected
+    expect ann.get("/assessment").status() == 403
+
+    set_aside(ann, 1)
+    for i in [1, 2, 5] { expected[i] = unsupported }
+    expect standings(ann.get("/proposal")) == expected
+  })
+}
+
+test "one year decides a standing, and findings outlast a restart" {
+  with_server(() => {
+    (class, ann) = send_five_tubes()
+    class.pass_days(3)
+    set_aside(ann, 2)
+    first = state(ann, a_to_g)
+    expect first.json_at("findings.5")
+      == `{"layer":964,"oldest":1289,"samples":[],"standing":"refuted","through":[],"rests_on":[1]}`
+
+    near_misses = state(ann, [c.replace("1900", "1899"), f.replace("1289", "1290")])
+    expect standings(near_misses) == [unsupported, unsupported]
+    expect state(ann, a_to_g).body == first.body
+
+    kill()
+    start([])
+    expect ann.get("/proposal").body == first.body
   })
 }

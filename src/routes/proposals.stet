@@ -5,10 +5,11 @@ import server/http { Request, SignedIn }
 import server/verbs { Verbs }
 import ../access
 import ../game/proposal { Argument, Order, Proposal }
+import ../game/season { Season }
 import ../game/site { Layer }
 import ../game/trench { Trench }
 import ../state { database }
-import ./findings { NewFinding }
+import ./findings { FindingView, NewFinding }
 
 pub fn add_routes(edit router: http.Router<Text>) {
   router.write("PUT /teams/:id/proposal", propose)
@@ -20,16 +21,17 @@ pub data ProposalView is Json {
   argument: Text,
   left_out: List<Layer>,
   against_layering: List<List<Layer>>,
-  findings: List<findings.Fields>,
+  findings: List<FindingView>,
 }
 
-pub fn view(proposal: Proposal, trench: Trench) -> ProposalView {
+pub fn view(proposal: Proposal, trench: Trench, season: Season) -> ProposalView {
+  judged = proposal.judged_findings(season.day, trench)
   ProposalView {
     oldest_first: proposal.oldest_first,
     argument: proposal.argument,
     left_out: trench.layers().keys().filter(layer => not proposal.oldest_first.has(layer)),
     against_layering: proposal.against_layering(trench),
-    findings: proposal.findings.map(findings.to_fields),
+    findings: judged.map(((finding, judgment)) => findings.view(finding, judgment)),
   }
 }
 
@@ -55,14 +57,14 @@ fn propose(caller: SignedIn<Text>, request: Request, id: Str, new: NewProposal) 
 
   // A write's own reply stays in memory for a day in case it's repeated, and this one may be long.
   database.read(request, state => {
-    _ = access.team_to_view(state, caller, id)
-    view(proposal, state.trench_of(id))
+    season = state.season_of(access.team_to_view(state, caller, id))
+    view(proposal, state.trench_of(id), season)
   })
 }
 
 fn show(caller: SignedIn<Text>, request: Request, id: Str) -> ProposalView {
   database.read(request, state => {
-    _ = access.team_to_view(state, caller, id)
-    view(error.found(state.proposals.get(id)), state.trench_of(id))
+    season = state.season_of(access.team_to_view(state, caller, id))
+    view(error.found(state.proposals.get(id)), state.trench_of(id), season)
   })
 }
