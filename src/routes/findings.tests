@@ -177,3 +177,62 @@ test "one year decides a standing, and findings outlast a restart" {
     expect ann.get("/proposal").body == first.body
   })
 }
+
+// One field of each item in a list, as JSON.
+fn column(reply: Reply, list: Str, field: Str) -> Text {
+  List.filled_by(reply.int_at("{list}.size"), i => reply.json_at("{list}.{i}.{field}")).join(" ")
+}
+
+const no_tally = `{"shown":0,"misled":0,"lucky":0,"wrong":0}`
+
+test "the assessment tells shown findings from lucky ones, and credits their samples" {
+  with_server(() => {
+    (class, ann) = send_five_tubes()
+    bo = class.add_player("bo")
+    class.pass_days(3)
+    set_aside(ann, 2)
+    proposed = state(ann, a_to_g)
+    class.close()
+
+    found = ann.get("/assessment")
+    for i in 0..7 {
+      expect found.json_at("findings.{i}")
+        .starts_with(proposed.json_at("findings.{i}").trim_suffix("}"))
+    }
+
+    expect column(found, "findings", "verdict")
+      == `"shown" "shown" "shown" "misled" "lucky" "wrong" "wrong"`
+    expect column(found, "findings", "misled_by") == "[] [] [] [4] [] [] []"
+    expect column(found, "samples", "findings_shown") == "2 0 1 0 1"
+    expect found.json_at("tally") == `{"shown":3,"misled":1,"lucky":1,"wrong":2}`
+    expect found.json_at("pairs") == `{"right":3,"wrong":0,"missed":63}`
+
+    silent = bo.get("/assessment")
+    expect silent.json_at("findings") == "[]" and silent.json_at("tally") == no_tally
+  })
+}
+
+test "mixed sand can show a true finding, but not if the season closes before its result" {
+  with_server(() => {
+    (class, ann) = send_five_tubes()
+    expect state(ann, [`{"layer":460,"oldest":5000,"samples":[4]}`]).status() == 200
+    (days, verdict, count) = each((2, "lucky", 0), (3, "shown", 1))
+    class.pass_days(days)
+    class.close()
+
+    found = ann.get("/assessment")
+    expect found.text_at("findings.0.verdict") == verdict
+    expect found.json_at("findings.0.misled_by") == "[]"
+    expect found.int_at("samples.3.findings_shown") == count
+  })
+}
+
+test "a true finding that mixed sand refutes is lucky" {
+  with_server(() => {
+    (class, ann) = send_five_tubes()
+    class.pass_days(3)
+    expect standings(state(ann, [`{"layer":543,"oldest":3000}`])) == ["refuted [] [4]"]
+    class.close()
+    expect ann.get("/assessment").text_at("findings.0.verdict") == "lucky"
+  })
+}

@@ -1,5 +1,6 @@
 // The instructor's score for a team's history, and how its work compares with the truth.
 import error
+import format { Flat }
 import json { Json }
 import server/http { Request, Response, SignedIn }
 import server/verbs { Verbs }
@@ -7,7 +8,9 @@ import ../access
 import ../game/scoring { Comment, Pairs, Points, Score, Verdict }
 import ../game/site { Event, Layer }
 import ../game/trench { Trench }
+import ../game/verdict { Assessed, Tally }
 import ../state { database }
+import ./findings { FindingView }
 
 pub fn add_routes(edit router: http.Router<Text>) {
   router.write("PUT /teams/:id/score", give_score)
@@ -32,9 +35,16 @@ fn give_score(caller: SignedIn<Text>, request: Request, id: Str, new: NewScore) 
   })
 }
 
-data SampleLesson { number: Int, layer: Layer, true_age: Int, was_sent: Bool, verdict: Verdict }
+data SampleLesson {
+  number: Int,
+  layer: Layer,
+  true_age: Int,
+  was_sent: Bool,
+  verdict: Verdict,
+  findings_shown: Int,
+}
 
-fn sample_lessons(trench: Trench, history: [Event]) -> List<SampleLesson> {
+fn sample_lessons(trench: Trench, history: [Event], assessed: [Assessed]) -> List<SampleLesson> {
   events = Map.of(history, event => (event.layer, event))
   List.filled_by(trench.samples.size, i => {
     sample = trench.samples[i]
@@ -45,13 +55,31 @@ fn sample_lessons(trench: Trench, history: [Event]) -> List<SampleLesson> {
       true_age: event.age,
       was_sent: sample.due_on is not none,
       verdict: scoring.judge(sample, event),
+      findings_shown: verdict.shown_by(i + 1, assessed),
     }
   })
 }
 
+data FindingLesson { judged: Flat<FindingView>, verdict: verdict.Verdict, misled_by: List<Int> }
+
+fn finding_lesson(assessed: Assessed) -> FindingLesson {
+  FindingLesson {
+    judged: Flat(findings.view(assessed.finding, assessed.judgment)),
+    verdict: assessed.verdict,
+    misled_by: assessed.misled_by,
+  }
+}
+
 data ScoreView { points: Int, comment: Text }
 
-data Assessment { score: ScoreView?, pairs: Pairs?, samples: List<SampleLesson> }
+data Assessment {
+  score: ScoreView?,
+  pairs: Pairs?,
+  samples: List<SampleLesson>,
+  findings: List<FindingLesson>,
+  tally: Tally,
+}
+
 Assessment is Json { writes_null = true }
 
 fn show_assessment(caller: SignedIn<Text>, request: Request, id: Str) -> Assessment {
@@ -59,10 +87,14 @@ fn show_assessment(caller: SignedIn<Text>, request: Request, id: Str) -> Assessm
     team = access.team_to_view(state, caller, id)
     history = access.site_to_reveal(state, caller, team.season).site.history()
     truth = history.map(event => event.layer)
+    (proposal, trench) = (state.proposals.get(id), state.trench_of(id))
+    assessed = verdict.assess_all(proposal, state.season_of(team).day, trench, history)
     Assessment {
       score: state.scores.get(id).map(it => ScoreView { points: it.points, comment: it.comment }),
-      pairs: state.proposals.get(id).map(it => scoring.compare_orders(it.oldest_first, truth)),
-      samples: sample_lessons(state.trench_of(id), history),
+      pairs: proposal.map(it => scoring.compare_orders(it.oldest_first, truth)),
+      samples: sample_lessons(trench, history, assessed),
+      findings: assessed.map(finding_lesson),
+      tally: verdict.tally(assessed),
     }
   })
 }

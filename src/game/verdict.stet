@@ -1,0 +1,72 @@
+// Compares a team's findings with the true history, to tell a proven answer from a lucky guess.
+import ./finding { Finding, Statement }
+import ./proposal { Proposal }
+import ./scoring
+import ./site { Event, Layer }
+import ./standing { Judgment, Standing }
+import ./trench { Trench }
+
+pub type Verdict = shown | misled | lucky | wrong
+
+table verdict_for(standing: Standing, is_true: Bool) -> Verdict {
+  :supported               | true  => :shown
+  :supported               | false => :misled
+  :refuted or :unsupported | true  => :lucky
+  :refuted or :unsupported | false => :wrong
+}
+
+pub data Assessed { finding: Finding, judgment: Judgment, verdict: Verdict, misled_by: List<Int> }
+
+// A team that made no proposal has no findings.
+pub fn assess_all(
+  proposal: Proposal?,
+  day: Int,
+  trench: Trench,
+  history: [Event],
+) -> List<Assessed> {
+  judged = (proposal else return []).judged_findings(day, trench)
+  events = Map.of(history, event => (event.layer, event))
+  judged.map(((finding, judgment)) => assess(finding, judgment, trench, events))
+}
+
+fn assess(
+  finding: Finding,
+  judgment: Judgment,
+  trench: Trench,
+  events: Map<Layer, Event>,
+) -> Assessed {
+  verdict = verdict_for(judgment.standing, is_true(finding.statement, events))
+  misled_by = judgment.rests_on.filter(number => {
+    sample = trench.samples[number - 1]
+    verdict is :misled and scoring.judge(sample, events[sample.layer()]) is :dates_too_old
+  })
+
+  Assessed { finding, judgment, verdict, misled_by }
+}
+
+fn is_true(statement: Statement, events: Map<Layer, Event>) -> Bool {
+  match statement {
+    :order(order) => events[order.older].age > events[order.younger].age
+    :age(stated) => {
+      age = events[stated.layer].age
+      not (stated.youngest is some(low) and age < low)
+        and not (stated.oldest is some(high) and high < age)
+    }
+  }
+}
+
+// How many shown findings rest on a sample.
+pub fn shown_by(number: Int, findings: [Assessed]) -> Int {
+  findings.count(it => it.verdict is :shown and it.judgment.rests_on.has(number))
+}
+
+pub data Tally { shown: Int, misled: Int, lucky: Int, wrong: Int }
+
+pub fn tally(findings: [Assessed]) -> Tally {
+  Tally {
+    shown: findings.count(it => it.verdict is :shown),
+    misled: findings.count(it => it.verdict is :misled),
+    lucky: findings.count(it => it.verdict is :lucky),
+    wrong: findings.count(it => it.verdict is :wrong),
+  }
+}
