@@ -15,7 +15,19 @@ data History is Json { oldest_first: List<Entry> }
 data Contradiction { layers: List<Int> }
 data Chronology is Json { layers: List<Entry>, contradictions: List<Contradiction> }
 data Pairs { right: Int, wrong: Int, missed: Int }
-data Assessment is Json { pairs: Pairs }
+data Tally { shown: Int, misled: Int, lucky: Int, wrong: Int }
+data Assessment is Json { pairs: Pairs, tally: Tally }
+data Team { tally: Tally }
+data Teams is Json { teams: List<Team> }
+
+data Finding is Json {
+  older: Int? = none,
+  younger: Int? = none,
+  layer: Int? = none,
+  youngest: Int? = none,
+  oldest: Int? = none,
+  samples: List<Int>,
+}
 
 const largest_season = """
   \{"name": "Largest", "seed": 1, "site": \{"columns": 10, "rows": 10, "events": 40},
@@ -23,6 +35,7 @@ const largest_season = """
   """
 
 const most_dates = 100
+const most_findings = 100
 const longest_argument = 20_000
 const password = "a long password"
 
@@ -77,6 +90,17 @@ fn dig_everything(instructor: web.Client, season: Str, student: web.Client, team
   }
 }
 
+// As many findings as are allowed, and as long: a false age for each layer, and then true orders.
+fn longest_findings(truth: [Int]) -> List<Finding> {
+  samples = List.filled_by(10, i => most_dates - i)
+  var findings = truth.map(layer => Finding { layer, youngest: 100_000, oldest: 100_000, samples })
+  for i, older in truth {
+    findings += truth[i + 1..].map(younger => Finding { older, younger, samples })
+  }
+
+  findings.first_items(most_findings)
+}
+
 fn main() {
   var server = start()
   (lab, ann) = (sign_in("/login", "lab"), sign_in("/join", "ann"))
@@ -87,8 +111,8 @@ fn main() {
 
   truth = lab.get_json<History>("/seasons/{season}/history").oldest_first.map(entry => entry.layer)
   argument = "\u{1}".repeat(longest_argument)  // JSON needs six bytes for each of these.
-  proposal = json.object().put("oldest_first", truth).put("argument", argument).finish()
-  put(ann, "/teams/{team}/proposal", proposal)
+  proposal = json.object().put("oldest_first", truth).put("argument", argument)
+  put(ann, "/teams/{team}/proposal", proposal.put("findings", longest_findings(truth)).finish())
 
   chronology = ann.get_json<Chronology>("/teams/{team}/chronology")
   if chronology.layers.size != truth.size { panic("a layer wasn't found") }
@@ -100,8 +124,14 @@ fn main() {
 
   _ = lab.post("/seasons/{season}/close", :empty)
   perfect = Pairs { right: truth.size * (truth.size - 1) / 2, wrong: 0, missed: 0 }
-  if ann.get_json<Assessment>("/teams/{team}/assessment").pairs != perfect {
-    panic("the true order wasn't marked as right")
+  Assessment { pairs, tally } = ann.get_json<Assessment>("/teams/{team}/assessment")
+  if pairs != perfect { panic("the true order wasn't marked as right") }
+  if tally.wrong != truth.size or tally.shown + tally.lucky != most_findings - truth.size {
+    panic("a finding got the wrong verdict")
+  }
+
+  if lab.get_json<Teams>("/seasons/{season}/teams").teams[0].tally != tally {
+    panic("the instructor's list has another tally")
   }
 
   if exec.stop(server, :term, 10s) is not :exited(0) { panic("the server didn't stop cleanly") }

@@ -60,7 +60,7 @@ pub fn shown_by(number: Int, findings: [Assessed]) -> Int {
   findings.count(it => it.verdict is :shown and it.judgment.rests_on.has(number))
 }
 
-pub data Tally { shown: Int, misled: Int, lucky: Int, wrong: Int }
+pub data Tally { shown: Int = 0, misled: Int = 0, lucky: Int = 0, wrong: Int = 0 }
 
 pub fn tally(findings: [Assessed]) -> Tally {
   Tally {

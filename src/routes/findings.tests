@@ -183,6 +183,7 @@ fn column(reply: Reply, list: Str, field: Str) -> Text {
   List.filled_by(reply.int_at("{list}.size"), i => reply.json_at("{list}.{i}.{field}")).join(" ")
 }
 
+const tally_of_a_to_g = `{"shown":3,"misled":1,"lucky":1,"wrong":2}`
 const no_tally = `{"shown":0,"misled":0,"lucky":0,"wrong":0}`
 
 test "the assessment tells shown findings from lucky ones, and credits their samples" {
@@ -204,7 +205,7 @@ test "the assessment tells shown findings from lucky ones, and credits their sam
       == `"shown" "shown" "shown" "misled" "lucky" "wrong" "wrong"`
     expect column(found, "findings", "misled_by") == "[] [] [] [4] [] [] []"
     expect column(found, "samples", "findings_shown") == "2 0 1 0 1"
-    expect found.json_at("tally") == `{"shown":3,"misled":1,"lucky":1,"wrong":2}`
+    expect found.json_at("tally") == tally_of_a_to_g
     expect found.json_at("pairs") == `{"right":3,"wrong":0,"missed":63}`
 
     silent = bo.get("/assessment")
@@ -234,5 +235,22 @@ test "a true finding that mixed sand refutes is lucky" {
     expect standings(state(ann, [`{"layer":543,"oldest":3000}`])) == ["refuted [] [4]"]
     class.close()
     expect ann.get("/assessment").text_at("findings.0.verdict") == "lucky"
+  })
+}
+
+test "the instructor's list has each team's tally, and no student sees it" {
+  with_server(() => {
+    (class, ann) = send_five_tubes()
+    _ = class.add_team("Silent")
+    expect class.add_player("cy").propose([964]).status() == 200
+    class.pass_days(3)
+    set_aside(ann, 2)
+    expect state(ann, a_to_g).status() == 200
+    if each(true, false) { class.close() }
+
+    expect column(class.instructor.get("{class.path}/teams"), "teams", "tally")
+      == "{tally_of_a_to_g} {no_tally} {no_tally}"
+    expect ann.client.get("{class.path}/teams").status() == 403
+    expect not class.instructor.post("{class.path}/teams", `{"name":"Late"}`).contains("tally")
   })
 }

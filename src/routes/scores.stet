@@ -9,7 +9,7 @@ import ../game/scoring { Comment, Pairs, Points, Score, Verdict }
 import ../game/site { Event, Layer }
 import ../game/trench { Trench }
 import ../game/verdict { Assessed, Tally }
-import ../state { database }
+import ../state { State, database }
 import ./findings { FindingView }
 
 pub fn add_routes(edit router: http.Router<Text>) {
@@ -96,5 +96,17 @@ fn show_assessment(caller: SignedIn<Text>, request: Request, id: Str) -> Assessm
       findings: assessed.map(finding_lesson),
       tally: verdict.tally(assessed),
     }
+  })
+}
+
+// Each team's tally, by its id. These give away the true history and rivals' work, so this checks
+// the caller itself.
+pub fn tallies(state: State, caller: SignedIn<Text>, season_id: Str) -> Map<Text, Tally> {
+  day = access.season_to_run(state, caller, season_id).day
+  history = access.site_to_reveal(state, caller, season_id).site.history()
+  Map.of(state.teams.all_with_key(it => it.season, season_id).keys(), id => {
+    proposal = state.proposals.get(id) else return (id, Tally {})
+    if proposal.findings.is_empty() { return (id, Tally {}) }  // A trench takes a while to load.
+    (id, verdict.tally(verdict.assess_all(proposal, day, state.trench_of(id), history)))
   })
 }

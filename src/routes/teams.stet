@@ -6,7 +6,9 @@ import server/verbs { Verbs }
 import ../access
 import ../game/season { Name }
 import ../game/trench { Trench }
+import ../game/verdict { Tally }
 import ../state { Place, Team, database }
+import ./scores
 
 pub fn add_routes(edit router: http.Router<Text>) {
   router.write("POST /seasons/:id/teams", create)
@@ -17,7 +19,14 @@ pub fn add_routes(edit router: http.Router<Text>) {
 }
 
 data NewTeam is Json { name: Name }
-data TeamSummary is Json { id: Text, name: Text, has_proposal: Bool = false, points: Int? = none }
+
+data TeamSummary is Json {
+  id: Text,
+  name: Text,
+  has_proposal: Bool = false,
+  points: Int? = none,
+  tally: Tally? = none,
+}
 
 fn create(caller: SignedIn<Text>, request: Request, id: Str, new: NewTeam) -> Response {
   database.write(request, caller, (state, tx) => {
@@ -34,12 +43,14 @@ data TeamList is Json { teams: List<TeamSummary> }
 fn list(caller: SignedIn<Text>, request: Request, id: Str) -> TeamList {
   database.read(request, state => {
     _ = access.season_to_run(state, caller, id)
+    tallies = scores.tallies(state, caller, id)
     teams = state.teams.all_with_key(it => it.season, id).to_list().map(((team_id, team)) => {
       TeamSummary {
         id: team_id,
         name: team.name,
         has_proposal: state.proposals.has(team_id),
         points: state.scores.get(team_id)?.points,
+        tally: tallies[team_id],
       }
     })
 
