@@ -12,6 +12,7 @@ import server/http
 import server/members
 import server/saved_state
 import ./access
+import ./game/soundness
 import ./routes/accounts
 import ./routes/chronologies
 import ./routes/proposals

@@ -1,6 +1,6 @@
 // Combines a team's dates with its layering. A layer is at least as old as anything above it, and
 // no older than anything below it.
-import ./layering { Contact, Layering, extends_chain, is_chain }
+import ./layering { Contact, Layering, extends_chain, is_chain, lies_over }
 import ./sample { AgeRange }
 import ./site { Layer }
 
@@ -39,7 +39,18 @@ pub fn combine(contacts: [Contact], dates: [Date], layers: [Layer]) -> Chronolog
 
 // The dates that `combine` narrows its ranges by.
 pub fn undisputed_dates(layering: Layering, dates: [Date]) -> List<Date> {
+  claim every date: Date {
+    result.has(date) == (dates.has(date) and not is_disputed(layering.contacts, dates, date))
+  }
+
   without_disputed(dates, find_contradictions(layering, dates))
+}
+
+pub spec fn is_disputed(contacts: [Contact], dates: [Date], date: Date) -> Bool {
+  any other in dates {
+    (date.age.youngest > other.age.oldest and lies_over(contacts, date.layer, other.layer))
+      or (other.age.youngest > date.age.oldest and lies_over(contacts, other.layer, date.layer))
+  }
 }
 
 fn without_disputed(dates: [Date], contradictions: [Contradiction]) -> List<Date> {
@@ -187,7 +198,7 @@ pub proof fn keeps_every_possible_history(
   }
 }
 
-spec fn age_of(ages: Map<Layer, Int>, layer: Layer) -> Int { ages.get(layer) else 0 }
+pub spec fn age_of(ages: Map<Layer, Int>, layer: Layer) -> Int { ages.get(layer) else 0 }
 
 spec fn follows_contacts(contacts: [Contact], ages: Map<Layer, Int>) -> Bool {
   every contact in contacts { age_of(ages, contact.upper) <= age_of(ages, contact.lower) }

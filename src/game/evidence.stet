@@ -21,6 +21,13 @@ pub fn chronology_on(day: Int, trench: Trench) -> Chronology {
 pub data Evidence { layering: Layering, dates: List<Date> }
 
 pub fn evidence_on(day: Int, trench: Trench) -> Evidence {
+  claim result.layering.contacts == trench.contacts()
+  claim every date: Date {
+    result.dates.has(date)
+      == (is_in_use(date, day, trench)
+        and not chronology.is_disputed(trench.contacts(), dates_on(day, trench), date))
+  }
+
   layering = Layering(trench.contacts())
   dates = chronology.undisputed_dates(layering, dates_on(day, trench))
   Evidence { layering, dates }

@@ -1,4 +1,5 @@
 // Something that a team says of the site, and the samples that it cites for it.
+import ./chronology { age_of }
 import ./site { Layer }
 
 pub data Sequence { older: Layer, younger: Layer } where older != younger
@@ -18,6 +19,14 @@ pub fn is_range(youngest: StatedYears?, oldest: StatedYears?) -> Bool {
 }
 
 pub type Statement = order(Sequence) | age(Age)
+
+pub spec fn Statement.is_true_of(self, ages: Map<Layer, Int>) -> Bool {
+  match self {
+    :order(order) => age_of(ages, order.older) > age_of(ages, order.younger)
+    :age(age) => (if age.youngest is some(low) { low <= age_of(ages, age.layer) })
+      and if age.oldest is some(high) { age_of(ages, age.layer) <= high }
+  }
+}
 
 pub type Citations = List<Int>
   where it.size <= 10 and Set.of(it).size == it.size, "must cite at most 10 tubes, once each"

@@ -14,6 +14,11 @@ pub spec fn is_chain(contacts: [Contact], chain: [Layer], top: Layer, bottom: La
     }
 }
 
+// The contacts show that `top` is at or above `bottom`.
+pub spec fn lies_over(contacts: [Contact], top: Layer, bottom: Layer) -> Bool {
+  any chain: List<Layer> { is_chain(contacts, chain, top, bottom) }
+}
+
 // A chain from one layer to each layer that's known to be at or below it.
 type Descent = Map<Layer, List<Layer>>
 

@@ -2,8 +2,8 @@
 // any that count can refute it.
 import ./chronology { Date, estimate_age }
 import ./evidence { Evidence }
-import ./finding { Age, Finding, Sequence }
-import ./layering { Layering }
+import ./finding { Age, Finding, Sequence, Statement }
+import ./layering { Layering, lies_over }
 import ./site { Layer }
 
 pub type Standing = supported | refuted | unsupported
@@ -12,6 +12,17 @@ pub type Standing = supported | refuted | unsupported
 pub data Judgment { standing: Standing, through: List<Layer> = [], rests_on: List<Int> = [] }
 
 pub fn judge(finding: Finding, evidence: Evidence) -> Judgment {
+  claim if result.standing is :supported {
+    supports(evidence, result.rests_on, finding.statement)
+      and every number in result.rests_on { finding.samples.has(number) }
+  }
+
+  claim if result.standing is :refuted { refutes(evidence, result.rests_on, finding.statement) }
+  claim if result.standing is :unsupported {
+    not supports(evidence, finding.samples, finding.statement)
+      and every samples: List<Int> { not refutes(evidence, samples, finding.statement) }
+  }
+
   cited = evidence.dates.filter(date => finding.samples.has(date.sample))
   match finding.statement {
     :order(order) => judge_order(order, evidence, cited)
@@ -79,4 +90,47 @@ fn wholly_outside(layering: Layering, dates: [Date], age: Age) -> List<Int>? {
 fn samples_of(first: Date, second: Date) -> List<Int> {
   if first.sample == second.sample { return [first.sample] }
   [min(first.sample, second.sample), max(first.sample, second.sample)]
+}
+
+// The contacts and these samples' results are enough to show the statement.
+pub spec fn supports(evidence: Evidence, samples: [Int], statement: Statement) -> Bool {
+  match statement {
+    :order(order) => shows_order(evidence, samples, order.older, order.younger)
+    :age(age) => (if age.youngest is some(low) {
+      shows_at_least(evidence, samples, age.layer, low)
+    }) and if age.oldest is some(high) { shows_at_most(evidence, samples, age.layer, high) }
+  }
+}
+
+pub spec fn refutes(evidence: Evidence, samples: [Int], statement: Statement) -> Bool {
+  match statement {
+    :order(order) => shows_order(evidence, samples, order.younger, order.older)
+    :age(age) => (age.youngest is some(low)
+        and shows_at_most(evidence, samples, age.layer, low - 1))
+      or (age.oldest is some(high) and shows_at_least(evidence, samples, age.layer, high + 1))
+  }
+}
+
+spec fn shows_order(evidence: Evidence, samples: [Int], older: Layer, younger: Layer) -> Bool {
+  lies_over(evidence.layering.contacts, younger, older) or any date in evidence.dates {
+    samples.has(date.sample)
+      and lies_over(evidence.layering.contacts, younger, date.layer)
+      and shows_at_least(evidence, samples, older, date.age.oldest + 1)
+  }
+}
+
+spec fn shows_at_least(evidence: Evidence, samples: [Int], layer: Layer, years: Int) -> Bool {
+  any date in evidence.dates {
+    samples.has(date.sample)
+      and lies_over(evidence.layering.contacts, date.layer, layer)
+      and date.age.youngest >= years
+  }
+}
+
+spec fn shows_at_most(evidence: Evidence, samples: [Int], layer: Layer, years: Int) -> Bool {
+  any date in evidence.dates {
+    samples.has(date.sample)
+      and lies_over(evidence.layering.contacts, layer, date.layer)
+      and date.age.oldest <= years
+  }
 }
