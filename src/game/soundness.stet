@@ -1,12 +1,14 @@
-// Proves that a finding's standing can be trusted. A history here is any ages for the layers.
-// Nothing calls this code.
+// Proves that a finding's standing and verdict can be trusted. A history here is any ages for the
+// layers. Nothing calls this code.
 import ./chronology { age_of }
 import ./evidence { chronology_on, evidence_on }
 import ./finding { Finding, Statement }
 import ./layering { Contact, is_chain, lies_over }
-import ./site { Layer }
-import ./standing { judge }
+import ./site { Event, Layer, Site }
+import ./square { Square }
+import ./standing { Judgment, judge }
 import ./trench { Trench }
+import ./verdict { Assessed, are_ages_of, assess }
 
 spec fn fits_contacts(ages: Map<Layer, Int>, contacts: [Contact]) -> Bool {
   every contact in contacts { age_of(ages, contact.upper) < age_of(ages, contact.lower) }
@@ -38,6 +40,48 @@ pub proof fn refuted_is_false(finding: Finding, day: Int, trench: Trench, ages: 
 
   claim if judge(finding, evidence_on(day, trench)).standing is :refuted {
     not finding.statement.is_true_of(ages)
+  }
+
+  lower_is_older(ages, trench.contacts())
+}
+
+// `events` is the site's true history, and `ages` has their ages.
+pub proof fn misled_names_mixed_sand(
+  finding: Finding,
+  day: Int,
+  trench: Trench,
+  site: Site,
+  events: Map<Layer, Event>,
+  ages: Map<Layer, Int>,
+  found: Assessed,
+) {
+  require are_ages_of(events, ages) and fits_contacts(ages, trench.contacts())
+  require every sample in trench.samples { sample.is_from(site) }
+  require every square: Square, level: Int {
+    if site.soil(square, level) is some(soil) { events.get(soil.event.layer) == soil.event }
+  }
+
+  require found == assess(finding, judge(finding, evidence_on(day, trench)), trench, events)
+
+  claim (found.verdict is :misled) == not found.misled_by.is_empty()
+  claim every number in found.misled_by {
+    finding.samples.has(number)
+      and trench.samples.get(number - 1) is some(sample)
+      and site.soil(sample.square, sample.level) is some(soil)
+      and soil.event.inherited_years > 0
+  }
+
+  prove every sample in trench.samples {
+    site.soil(sample.square, sample.level) is some(soil)
+      and events.get(sample.layer()) == soil.event
+  }
+
+  prove every date in evidence_on(day, trench).dates {
+    trench.samples.get(date.sample - 1) is some(sample)
+      and not sample.has_seen_light
+      and sample.layer() == date.layer
+      and events.get(date.layer) is some(event)
+      and date.age.holds(event.age + event.inherited_years)
   }
 
   lower_is_older(ages, trench.contacts())

@@ -1,4 +1,5 @@
 // Compares a team's findings with the true history, to tell a proven answer from a lucky guess.
+import ./chronology { age_of }
 import ./finding { Finding, Statement }
 import ./proposal { Proposal }
 import ./scoring
@@ -29,12 +30,29 @@ pub fn assess_all(
   judged.map(((finding, judgment)) => assess(finding, judgment, trench, events))
 }
 
-fn assess(
+pub fn assess(
   finding: Finding,
   judgment: Judgment,
   trench: Trench,
   events: Map<Layer, Event>,
 ) -> Assessed {
+  claim (result.verdict is :shown | :misled) == (judgment.standing is :supported)
+  claim every ages: Map<Layer, Int> {
+    if are_ages_of(events, ages) {
+      (result.verdict is :shown | :lucky) == finding.statement.is_true_of(ages)
+    }
+  }
+
+  claim every number: Int {
+    result.misled_by.has(number)
+      == (result.verdict is :misled
+        and judgment.rests_on.has(number)
+        and trench.samples.get(number - 1) is some(sample)
+        and not sample.has_seen_light
+        and events.get(sample.layer()) is some(event)
+        and event.inherited_years > 0)
+  }
+
   verdict = verdict_for(judgment.standing, is_true(finding.statement, events))
   misled_by = judgment.rests_on.filter(number => {
     sample = trench.samples[number - 1]
@@ -42,6 +60,10 @@ fn assess(
   })
 
   Assessed { finding, judgment, verdict, misled_by }
+}
+
+pub spec fn are_ages_of(events: Map<Layer, Event>, ages: Map<Layer, Int>) -> Bool {
+  every layer, event in events { age_of(ages, layer) == event.age }
 }
 
 fn is_true(statement: Statement, events: Map<Layer, Event>) -> Bool {
