@@ -45,7 +45,7 @@ pub fn main() {
   host = settings.host("HOST") else "127.0.0.1"
   port = settings.port("PORT") else 8080
 
-  // The longest argument fits in a body even if JSON escapes every byte of it.
+  // The longest argument fits in a body with 100 findings, even if JSON escapes every byte of it.
   http_config = http.Config { max_body: 131_072, staff_role: access.instructor_role }
 
   // Check the settings first, since opening the data may upgrade it, and that can't be undone.

@@ -2,11 +2,11 @@
 // layers. Nothing calls this code.
 import ./chronology { age_of }
 import ./evidence { chronology_on, evidence_on }
-import ./finding { Finding, Statement }
+import ./finding { Finding }
 import ./layering { Contact, is_chain, lies_over }
 import ./site { Event, Layer, Site }
 import ./square { Square }
-import ./standing { Judgment, judge }
+import ./standing { judge }
 import ./trench { Trench }
 import ./verdict { Assessed, are_ages_of, assess }
 

@@ -178,6 +178,16 @@ test "one year decides a standing, and findings outlast a restart" {
   })
 }
 
+test "a repeated proposal is judged by the evidence as it is by then" {
+  with_server(() => {
+    (class, ann) = send_five_tubes()
+    keyed = Player { ..ann, client: ann.client.with_header("idempotency-key", "key-1") }
+    expect standings(state(keyed, [b])) == [unsupported]
+    class.pass_days(3)
+    expect standings(state(keyed, [b])) == ["supported [] [1,5]"]
+  })
+}
+
 // One field of each item in a list, as JSON.
 fn column(reply: Reply, list: Str, field: Str) -> Text {
   List.filled_by(reply.int_at("{list}.size"), i => reply.json_at("{list}.{i}.{field}")).join(" ")
