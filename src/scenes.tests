@@ -100,9 +100,7 @@ pub fn Player.propose(self, take oldest_first: List<Int>) -> Reply {
 
 // Proposes a history with findings, each of which is given as JSON.
 pub fn Player.argue(self, take oldest_first: List<Int>, findings: [Str]) -> Reply {
-  (order, list) = (json.encode(oldest_first), findings.join(","))
-  @client.put(
-    "{@path}/proposal",
-    "\{\"oldest_first\":{order},\"argument\":\"So.\",\"findings\":[{list}]}",
-  )
+  list = json.parse("[{findings.join(",")}]").root().tree()
+  body = json.object().put("oldest_first", oldest_first).put("argument", "So says {@client.name}.")
+  @client.put("{@path}/proposal", body.put("findings", list).finish())
 }
