@@ -1,7 +1,10 @@
 # Notes
 
 ## Open questions for the owner
-None.
+- Should a tube be withdrawn once its result has come back? The ticket on withdrawing lists no refusal
+  for that. But a team could then read an age, take its date back and date every tube, which breaks
+  rule 5. So from its `due_on` day a tube gets 409 `already_reported`, after the ticket's refusals. So
+  does one that came back `exposed_to_light`, since that result costs a date too.
 
 ## Rules that must always hold
 1. Soil that we've removed is gone for good. We can never dig it or sample it again.
@@ -16,6 +19,9 @@ None.
    count. A refuted one is true of none that fits our chronology and contacts.
 9. A misled finding always names a sample of mixed sand that we cited.
 10. Until the season closes, findings tell us nothing that our own trench and results don't.
+11. Withdrawing a tube changes no other tube, and none of our digs. A refused withdrawal changes nothing.
+12. A tube that we've withdrawn and sent again waits the laboratory's full time from the day that we
+    sent it again.
 
 ## Other rules
 The owner has settled these eight:
@@ -49,13 +55,16 @@ On the rest:
 - The admin sees only their own seasons. An instructor who is made a student loses theirs, until
   they're appointed again.
 - Each square's first surface counts as uncovered on day 1. Unused digs don't carry over.
-- After the last field day, teams can't dig or take samples. They can still open, send and set aside
-  tubes, and revise their proposal, and the instructor goes on beginning days.
+- After the last field day, teams can't dig or take samples. They can still open, send, withdraw and
+  set aside tubes, and revise their proposal, and the instructor goes on beginning days.
 - Asking for the day that it already is does nothing, and nor does closing a closed season.
 - A season can be closed on any day. Results that are still at the laboratory then never arrive.
   Teams and students can still be added afterward, and can read the history but not play.
 - A proposal that's repeated under its idempotency key is judged by the evidence as it is by then.
-- Trying to sample clay is refused, and costs no tube. A tube that has been sent can't be opened.
+- Trying to sample clay is refused, and costs no tube. A tube that has been sent can't be opened,
+  unless it's withdrawn first.
+- A send or a withdrawal that's repeated under its idempotency key gets its first reply and does
+  nothing, even if the tube has moved since. Sending a withdrawn tube again takes a new key.
 - The same layer in the same square always gives the same range, for every team.
 - A contact counts only once the team has dug through it. Layers that lie side by side show nothing.
 - Two ranges that only touch don't contradict each other.
