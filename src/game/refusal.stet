@@ -14,6 +14,8 @@ pub table Refusal  | message: error.Sentence {
   no_such_sample   | "Your team has no such sample."
   already_sent     | "That sample has gone to the laboratory."
   no_dates_left    | "Your team has used all of its dates."
+  not_sent         | "That sample is in your team's hands."
+  already_reported | "That sample's result has come back, so its date is spent."
   unknown_layer    | "Your team hasn't uncovered one of those layers."
   repeated_layer   | "A history lists each layer once."
   repeated_finding | "A proposal has one finding at most for each layer's age and each pair's order."

@@ -21,7 +21,7 @@ pub type Sample {
   pub readonly taken_on: Int,
   pub readonly has_seen_light: Bool,
   pub readonly grains: Grains? = none,  // It's none until the tube is opened.
-  pub readonly due_on: Int? = none,     // It's none until the tube is sent.
+  pub readonly due_on: Int? = none,     // It's none while the team has the tube.
   pub is_set_aside: Bool = false,       // The team doesn't trust its date.
   soil: Soil,                           // This has the true age, so it stays private.
 }
@@ -47,6 +47,8 @@ pub fn Sample.material(self) -> Material { @soil.event.material }
 
 pub spec fn Sample.marked(self, is_set_aside: Bool) -> Sample { Sample { ..self, is_set_aside } }
 
+pub spec fn Sample.unsent(self) -> Sample { Sample { ..self, due_on: none } }
+
 pub fn Sample.check_in_hand(self) {
   if @due_on is not none { fail Refusal.already_sent }
 }
@@ -60,6 +62,13 @@ pub fn Sample.open(edit self) {
 pub fn Sample.send(edit self, due_on: Int) {
   @check_in_hand()
   @due_on = due_on
+}
+
+// A team that could withdraw a tube after reading its result would get that result for nothing.
+pub fn Sample.withdraw(edit self, day: Int) {
+  due = @due_on else fail Refusal.not_sent
+  if due <= day { fail Refusal.already_reported }
+  @due_on = none
 }
 
 // Returns none until the result has come back.

@@ -29,12 +29,16 @@ pub type Trench {
   claim every method {
     every dig in old @digs { @digs.has(dig) }
   }
-  // A sample that has seen light stays that way, and one that has been sent keeps its day.
+  // A sample that has seen light stays that way.
   claim every method {
     every i, was in old @samples {
-      @samples.get(i) is some(now)
-        and (now.has_seen_light or not was.has_seen_light)
-        and (was.due_on is none or now.due_on == was.due_on)
+      @samples.get(i) is some(now) and (now.has_seen_light or not was.has_seen_light)
+    }
+  }
+  // One that has been sent keeps its day, unless it's withdrawn.
+  claim every method except [withdraw_sample] {
+    every i, was in old @samples {
+      @samples.get(i) is some(now) and (was.due_on is none or now.due_on == was.due_on)
     }
   }
 
@@ -232,6 +236,10 @@ spec fn Trench.has_in_hand(self, number: Int) -> Bool {
   @samples.get(number - 1) is some(sample) and sample.due_on is none
 }
 
+spec fn Trench.is_waiting_for(self, number: Int, day: Int) -> Bool {
+  @samples.get(number - 1) is some(sample) and sample.due_on is some(due) and day < due
+}
+
 spec fn Trench.differs_only_in(self, earlier: Trench, number: Int) -> Bool {
   identical(@surface, earlier.surface)
     and @digs == earlier.digs
@@ -269,6 +277,24 @@ pub fn Trench.send_sample(edit self, season: Season, number: Int) {
   @samples[position].check_in_hand()
   if @dates_left(season) <= 0 { fail Refusal.no_dates_left }
   @samples[position].send(due_on: season.day + season.terms.lab_days)
+}
+
+// Takes a tube back from the laboratory, along with the date that it cost.
+pub fn Trench.withdraw_sample(edit self, season: Season, number: Int) {
+  claim succeeds == (not season.is_closed and (old self).is_waiting_for(number, season.day))
+  claim if fails { identical(self, old self) } else { @differs_only_in(old self, number) }
+  claim if succeeds { @samples[number - 1] == (old @samples)[number - 1].unsent() }
+  claim if succeeds { @dates_left(season) == (old self).dates_left(season) + 1 }
+
+  // Every result that the team could have read still stands, and still costs it a date.
+  claim every i, was in old @samples {
+    if was.report(season.day) is some(report) {
+      @samples[i].report(season.day) == report and not @has_in_hand(i + 1)
+    }
+  }
+
+  season.check_open()
+  @samples[@position_of(number)].withdraw(season.day)
 }
 
 pub fn Trench.set_aside(edit self, season: Season, number: Int, is_set_aside: Bool) {

@@ -67,6 +67,30 @@ test "a team runs out of tubes and of dates, and can send a tube after the field
   expect trench.send_sample(on_day(11), 6) fails :no_dates_left
 }
 
+test "a tube can be withdrawn until its result comes back, even if that gives no age" {
+  var trench = Trench(small_site)
+  number = trench.fill_tube(a1, new_flood)
+  if each(true, false) { trench.open_sample(on_day(1), number) }
+  unsent = copy trench.samples
+  trench.send_sample(on_day(1), number)
+  expect trench.withdraw_sample(on_day(each(4, 5, 1_000_000)), number) fails :already_reported
+
+  trench.withdraw_sample(on_day(each(1, 3)), number)
+  expect trench.samples == unsent and trench.dates_left(on_day(3)) == 5
+}
+
+test "a withdrawal is refused for a closed season, then a missing tube, then one in hand" {
+  var trench = Trench(small_site)
+  expect trench.withdraw_sample(on_day(1), 1) fails :no_such_sample
+
+  for _ in 0..2 { _ = trench.fill_tube(a1, new_flood) }
+  trench.send_sample(on_day(1), 1)
+  closed = Season { ..on_day(4), is_closed: true }
+  expect trench.withdraw_sample(closed, each(1..=3)) fails :season_closed
+  expect trench.withdraw_sample(on_day(4), each(Int.min_value(), 0, 3)) fails :no_such_sample
+  expect trench.withdraw_sample(on_day(4), 2) fails :not_sent
+}
+
 test "a contact is known only once it's been dug through" {
   var trench = Trench(small_site)
   expect trench.contacts().is_empty()
