@@ -181,7 +181,7 @@ fn guard_trenches(before: State, after: State, edit tx: Tx) {
     now is some(later) and later.continues(earlier)
   })
 
-  kept_continues = tx.keeps_rule("a team's moves are never undone", continues)
+  kept_continues = tx.keeps_rule("no move but a send is ever undone", continues)
   proved require kept_continues
 
   within_terms = after.trenches.all_changes(before.trenches, (team_id, was, now) => {

@@ -108,7 +108,7 @@ test "soil can't be put back" {
   expect not dug.allows("ann", state => state.trenches.remove("red"))
 }
 
-test "a tube can't be put back, sealed again or called back from the laboratory" {
+test "a tube can't be put back, sealed again or called back once its result is in" {
   var sampled = spring()
   sampled.edit_trench(trench => {
     _ = trench.take_sample(on_day(1), small_site, a1, new_flood.layer)
@@ -123,6 +123,7 @@ test "a tube can't be put back, sealed again or called back from the laboratory"
   })
 
   expect sampled.allows("ann", state => state.trenches.put("red", used.trench_of("red")))
+  if not is_opened { used.edit_spring(season => season.day = 4) }
   expect not used.allows("ann", state => state.trenches.put("red", sampled.trench_of("red")))
 }
 
@@ -166,6 +167,26 @@ test "after the last field day, a team can send a tube but not dig or take one" 
   (move, day) = (each(Move.all), each(10, 11))
   (state, longer) = (spring_with_two_tubes(on_day(day)), on_day(day, Terms { field_days: 11 }))
   expect state.allows("ann", after => after.make(move, longer)) == (day == 10 or move is :send)
+}
+
+test "a tube can be withdrawn only before its day" {
+  var state = spring_with_two_tubes(on_day(1))
+  state.make(:send, on_day(1))
+  day = each(1..=5)
+  state.edit_spring(season => season.day = day)
+  expect state.allows("ann", withdraw_first) == (day < 4)
+}
+
+fn withdraw_first(edit state: State) {
+  state.edit_trench(trench => trench.withdraw_sample(on_day(1), 1))
+}
+
+test "a tube that's sent again can't have its first day back" {
+  var state = spring_with_two_tubes(on_day(3))
+  state.make(:send, on_day(1))
+  withdraw_first(edit state)
+  day = each(1..=3)
+  expect state.allows("ann", after => after.make(:send, on_day(day))) == (day == 3)
 }
 
 test "a new team isn't given another's work" {

@@ -98,11 +98,12 @@ fn measure(years_in_dark: Int, lab_error: LabError) -> AgeRange {
   }
 }
 
-// Whether this is the same tube as `earlier`, with nothing undone.
+// Whether this is the same tube as `earlier`, with nothing undone but its sending. Whether that was
+// undone in time is for `Trench.keeps_terms` to say.
 pub fn Sample.continues(self, earlier: Sample) -> Bool {
   (@square, @level, @soil) == (earlier.square, earlier.level, earlier.soil)
     and @taken_on == earlier.taken_on
     and (earlier.grains is none or @grains == earlier.grains)
     and (@has_seen_light or not earlier.has_seen_light)
-    and (earlier.due_on is none or @due_on == earlier.due_on)
+    and (earlier.due_on is none or @due_on is none or @due_on == earlier.due_on)
 }

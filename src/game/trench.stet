@@ -334,7 +334,7 @@ pub fn Trench.contacts(self) -> List<Contact> {
   Set.of(seen).keys()
 }
 
-// Whether this trench still has every move that was made in `earlier`.
+// Whether this trench still has every move that was made in `earlier`, but for withdrawn sends.
 pub fn Trench.continues(self, earlier: Trench) -> Bool {
   @digs.first_items(earlier.digs.size) == earlier.digs
     and every i, was in earlier.samples { @samples.get(i) is some(now) and now.continues(was) }
@@ -355,8 +355,10 @@ pub fn Trench.keeps_terms(self, earlier: Trench, season: Season) -> Bool {
 
   dates_used = @samples.count(sample => sample.due_on is not none)
   dates_are_fair = every i, sample in @samples {
-    sample.due_on == earlier.samples.get(i)?.due_on
+    was_due_on = earlier.samples.get(i)?.due_on
+    sample.due_on == was_due_on
       or (sample.due_on == day + terms.lab_days and dates_used <= terms.dates)
+      or (sample.due_on is none and was_due_on is some(due) and day < due)
   }
 
   digs_are_fair and tubes_are_fair and dates_are_fair
