@@ -131,6 +131,8 @@ fn work_without_results(class: Class, player: Player) {
     expect player.client.delete(set_aside).status() == 200
   }
 
+  expect player.post("/samples/1/send").status() == 200
+  expect player.withdraw(1).status() == 200
   expect player.post("/samples/3/open").status() == 409
   expect player.argue([992, 461], findings_without_results).status() == 200
   class.pass_days(2)

@@ -19,6 +19,7 @@ fn largest_writes(class: Class, player: Player) -> List<Call> {
     ann.new_request("POST", "{team}/samples", target("E1", 198)),
     ann.new_request("POST", "{team}/samples/1/open", ""),
     ann.new_request("POST", "{team}/samples/1/send", ""),
+    ann.new_request("DELETE", "{team}/samples/1/send", ""),
     ann.new_request("PUT", "{team}/samples/1/set-aside", ""),
     ann.new_request("DELETE", "{team}/samples/1/set-aside", ""),
     ann.new_request("PUT", "{team}/proposal", proposal),

@@ -93,6 +93,10 @@ pub fn Player.date(self, square: Str, layer: Int) {
   expect @post("/samples/{@sample(square, layer).int_at("number")}/send").status() == 200
 }
 
+pub fn Player.withdraw(self, number: Int) -> Reply {
+  @client.delete("{@path}/samples/{number}/send")
+}
+
 pub fn Player.propose(self, take oldest_first: List<Int>) -> Reply {
   body = json.object().put("oldest_first", oldest_first).put("argument", "So says {@client.name}.")
   @client.put("{@path}/proposal", body.finish())

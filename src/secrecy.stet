@@ -43,6 +43,7 @@ pub type Move =
   | take_sample(Target)
   | open(Int)
   | send(Int)
+  | withdraw(Int)
   | set_aside(Int, Bool)
   | propose(Proposal)
 
@@ -54,6 +55,7 @@ fn play(edit trench: Trench, season: Season, site: Site, move: Move) -> Response
     :take_sample(target) => samples.play_take(edit trench, season, site, target)
     :open(number) => samples.play_open(edit trench, season, number)
     :send(number) => samples.play_send(edit trench, season, number)
+    :withdraw(number) => samples.play_withdraw(edit trench, season, number)
     :set_aside(number, is_set_aside) =>
       samples.play_set_aside(edit trench, season, number, is_set_aside)
     :propose(proposal) => {

@@ -16,6 +16,7 @@ pub fn add_routes(edit router: http.Router<Text>) {
   router.read("GET /teams/:id/samples", list)
   router.write("POST /teams/:id/samples/:number/open", open)
   router.write("POST /teams/:id/samples/:number/send", send)
+  router.write("DELETE /teams/:id/samples/:number/send", withdraw)
   router.write("PUT /teams/:id/samples/:number/set-aside", set_aside)
   router.write("DELETE /teams/:id/samples/:number/set-aside", restore)
 }
@@ -113,6 +114,15 @@ fn send(caller: SignedIn<Text>, request: Request, id: Str, number: Int) -> Respo
 
 pub fn play_send(edit trench: Trench, season: Season, number: Int) -> Response {
   trench.send_sample(season, number)
+  http.json_of(200, view(trench, season, number))
+}
+
+fn withdraw(caller: SignedIn<Text>, request: Request, id: Str, number: Int) -> Response {
+  make_move(caller, request, id, (trench, season, _) => play_withdraw(edit trench, season, number))
+}
+
+pub fn play_withdraw(edit trench: Trench, season: Season, number: Int) -> Response {
+  trench.withdraw_sample(season, number)
   http.json_of(200, view(trench, season, number))
 }
 

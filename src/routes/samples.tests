@@ -1,6 +1,6 @@
 import tasks
-import server/scenarios
-import ../scenes { Player, admin, known_season, target, with_server }
+import server/scenarios { anonymous, kill, start }
+import ../scenes { Class, Player, admin, known_season, open_season, target, with_server }
 
 with scenarios
 
@@ -79,5 +79,152 @@ test "whatever fails, an acknowledged sample is kept and a retry doesn't use a s
 
     for key in 0..2 { expect sample_with_key(ann, key).status() == 201 }
     expect ann.get("/samples").int_at("tubes_left") == 8
+  })
+}
+
+// Tube 1 is from 964, 2 and 3 from 198, and 4 from 703. The team's two dates go on tubes 1 and 2.
+fn send_two_of_four_tubes() -> (Class, Player) {
+  class = open_season(admin(), `{"name":"Spring","seed":2,"terms":{"field_days":2,"dates":2}}`)
+  ann = class.add_player("ann")
+  expect ann.sample("E1", 964).status() == 201
+  expect ann.dig("E1", 964).status() == 201
+  for _ in 0..2 { expect ann.sample("E1", 198).status() == 201 }
+  expect ann.dig("E1", 198).status() == 201
+  expect ann.sample("E1", 703).status() == 201
+  for number in [1, 2] { expect ann.post("/samples/{number}/send").status() == 200 }
+  expect ann.argue([703, 198, 964], [`{"layer":964,"youngest":1290,"samples":[1]}`]).status() == 200
+  (class, ann)
+}
+
+fn dates_left(player: Player) -> Int { player.get("/samples").int_at("dates_left") }
+
+fn refusal_of(reply: scenarios.Reply) -> Text { "{reply.status()} {reply.text_at("error")}" }
+
+fn swap_mixed_tube(ann: Player) {
+  expect refusal_of(ann.post("/samples/4/send")) == "409 no_dates_left"
+  expect ann.post("/samples/3/open").text_at("grains") == "mixed"
+
+  withdrawn = ann.withdraw(2)
+  expect withdrawn.status() == 200 and withdrawn.int_at("number") == 2
+  expect withdrawn.text_at("status") == "sealed" and not withdrawn.contains("due_on")
+  expect dates_left(ann) == 1 and ann.get("/samples").int_at("tubes_left") == 6
+
+  sent = ann.post("/samples/4/send")
+  expect sent.text_at("status") == "at_lab" and sent.int_at("due_on") == 4
+  expect dates_left(ann) == 0
+}
+
+test "a withdrawn tube's date can go to another, and a refused withdrawal changes nothing" {
+  with_server(() => {
+    (class, ann) = send_two_of_four_tubes()
+    swap_mixed_tube(ann)
+    saved = ann.get("/samples").body
+    for number in [2, 3] { expect refusal_of(ann.withdraw(number)) == "409 not_sent" }
+    expect refusal_of(ann.withdraw(5)) == "404 no_such_sample"
+
+    outsiders = [(class.instructor, 403), (class.add_player("bo").client, 404), (anonymous(), 401)]
+    for (client, status) in outsiders {
+      expect Player { client, path: ann.path }.withdraw(1).status() == status
+    }
+
+    expect ann.get("/samples").body == saved
+  })
+}
+
+// Goes on to day 4, withdrawing tube 1 on the day after the fieldwork and then restarting.
+fn withdraw_cited_tube(class: Class, ann: Player) {
+  swap_mixed_tube(ann)
+  class.pass_days(2)
+  expect ann.withdraw(1).status() == 200
+  kill()
+  start([])
+  class.pass_days(1)
+}
+
+test "a withdrawal outlasts a restart, and its tube gives no age and supports nothing" {
+  with_server(() => {
+    (class, ann) = send_two_of_four_tubes()
+    withdraw_cited_tube(class, ann)
+    tubes = ann.get("/samples")
+    expect tubes.text_at("samples.3.status") == "dated" and tubes.int_at("dates_left") == 1
+    expect tubes.json_at("samples.3.age") == `{"youngest":1680,"oldest":1900}`
+    for i in 0..2 {
+      expect tubes.text_at("samples.{i}.status") == "sealed"
+      expect not tubes.json_at("samples.{i}").contains(`"age"`)
+    }
+
+    found = ann.get("/chronology")
+    expect found.json_at("contradictions") == "[]"
+    last = "layers.{found.int_at("layers.size") - 1}"
+    expect found.int_at("{last}.layer") == 964
+    expect found.int_at("{last}.oldest.years") == 1_900
+      and found.json_at("{last}.youngest") == "null"
+    expect ann.get("/proposal").text_at("findings.0.standing") == "unsupported"
+  })
+}
+
+fn withdraw_opened_tube(ann: Player) -> scenarios.Reply {
+  expect ann.post("/samples/3/send").status() == 200
+  expect ann.client.put("{ann.path}/samples/3/set-aside", "").status() == 200
+  ann.withdraw(3)
+}
+
+test "a withdrawn tube stays opened and set aside if it was, and can be opened if it wasn't" {
+  with_server(() => {
+    (class, ann) = send_two_of_four_tubes()
+    withdraw_cited_tube(class, ann)
+    tube = withdraw_opened_tube(ann)
+    expect tube.text_at("status") == "opened" and tube.text_at("grains") == "mixed"
+    expect tube.json_at("is_set_aside") == "true" and not tube.contains("due_on")
+    expect dates_left(ann) == 1
+    expect ann.post("/samples/1/open").text_at("grains") == "clean"
+  })
+}
+
+test "a tube that's sent again waits afresh, and counts as sent once the season closes" {
+  with_server(() => {
+    (class, ann) = send_two_of_four_tubes()
+    bo = class.add_player("bo")
+    expect bo.sample("A1", 419).status() == 201
+    withdraw_cited_tube(class, ann)
+    expect withdraw_opened_tube(ann).status() == 200
+    expect ann.post("/samples/1/send").int_at("due_on") == 7 and dates_left(ann) == 0
+
+    class.pass_days(2)
+    expect ann.get("/samples").text_at("samples.0.status") == "at_lab"
+
+    class.pass_days(1)
+    (tubes, proposal) = (ann.get("/samples"), ann.get("/proposal"))
+    expect tubes.text_at("samples.0.status") == "dated"
+    expect tubes.json_at("samples.0.age") == `{"youngest":1290,"oldest":1470}`
+    expect proposal.text_at("findings.0.standing") == "supported"
+    expect proposal.json_at("findings.0.rests_on") == "[1]"
+
+    expect bo.post("/samples/1/send").status() == 200
+    class.close()
+    expect refusal_of(bo.withdraw(1)) == "409 season_closed"
+    expect bo.get("/samples").text_at("samples.0.status") == "at_lab"
+
+    assessment = ann.get("/assessment")
+    for i, was_sent in [true, false, false, true] {
+      expect assessment.json_at("samples.{i}.was_sent") == "{was_sent}"
+    }
+  })
+}
+
+test "a team can't read a result and then have its date back" {
+  with_server(() => {
+    (class, ann) = send_two_of_four_tubes()
+    expect ann.withdraw(2).status() == 200
+    for move in ["open", "send"] { expect ann.post("/samples/2/{move}").status() == 200 }
+    class.pass_days(3)
+    results = ann.get("/samples")
+    for i, status in ["dated", "exposed_to_light"] {
+      expect results.text_at("samples.{i}.status") == status
+      expect refusal_of(ann.withdraw(i + 1)) == "409 already_reported"
+    }
+
+    expect refusal_of(ann.post("/samples/4/send")) == "409 no_dates_left"
+    expect ann.get("/samples").body == results.body
   })
 }
