@@ -10,6 +10,7 @@ data Created is Json { id: Text }
 data Soil { layer: Int, material: Text, thickness_cm: Int }
 data Trench is Json { surface: Map<Text, Soil?> }
 data Dug is Json { uncovered: Soil?, digs_left: Int }
+data Tubes is Json { dates_left: Int }
 data Entry { layer: Int }
 data History is Json { oldest_first: List<Entry> }
 data Contradiction { layers: List<Int> }
@@ -68,6 +69,16 @@ fn put(client: web.Client, path: Url, body: json.Whole) {
   _ = client.request(path, web.Request { method: "PUT", body: :json(body) })
 }
 
+// Sends the newest tube, withdraws it and sends it again.
+fn send_twice(student: web.Client, team: Str, number: Int) {
+  path: Url = "/teams/{team}/samples/{number}/send"
+  _ = student.post(path, :empty)
+  _ = student.request(path, web.Request { method: "DELETE" })
+  dates_left = student.get_json<Tubes>("/teams/{team}/samples").dates_left
+  if dates_left != most_dates - (number - 1) { panic("a withdrawn tube's date didn't come back") }
+  _ = student.post(path, :empty)
+}
+
 fn dig_everything(instructor: web.Client, season: Str, student: web.Client, team: Str) {
   var day = 1, sample_count = 0
   for square, top in student.get_json<Trench>("/teams/{team}/trench").surface {
@@ -77,7 +88,7 @@ fn dig_everything(instructor: web.Client, season: Str, student: web.Client, team
       if sample_count < most_dates and soil.material != "clay" and soil.thickness_cm > 5 {
         sample_count += 1
         _ = student.post("/teams/{team}/samples", :json(target))
-        _ = student.post("/teams/{team}/samples/{sample_count}/send", :empty)
+        send_twice(student, team, sample_count)
       }
 
       dug = student.post_json<Dug>("/teams/{team}/digs", target)

@@ -228,3 +228,54 @@ test "a team can't read a result and then have its date back" {
     expect ann.get("/samples").body == results.body
   })
 }
+
+test "teammates who withdraw the same tube at once get one date back" {
+  with_server(() => {
+    (class, ann) = send_two_of_four_tubes()
+    team = [ann, class.enroll("bo", ann.path), class.enroll("cy", ann.path)]
+    replies = simulate(only: [], () => tasks.map_index(3, i => team[i].withdraw(1)))
+    expect replies.map(reply => reply.status()).sorted() == [200, 409, 409]
+    expect dates_left(ann) == 1
+  })
+}
+
+test "a team that withdraws a tube as its day begins gets the date or the result, and not both" {
+  with_server(() => {
+    (class, ann) = send_two_of_four_tubes()
+    class.pass_days(2)
+    calls = [
+      ann.client.new_request("DELETE", "{ann.path}/samples/1/send", ""),
+      class.instructor.new_request("PUT", "{class.path}/day", `{"day":4}`),
+    ]
+
+    replies = simulate(only: [], () => tasks.map_index(2, i => calls[i].send()))
+    expect replies[1].status() == 200
+    status = ann.get("/samples").text_at("samples.0.status")
+    expect (replies[0].status(), status, dates_left(ann)) is (200, "sealed", 1) | (409, "dated", 0)
+  })
+}
+
+test "whatever fails, an acknowledged withdrawal is kept and a late retry doesn't undo a new send" {
+  with_server(() => {
+    (_, ann) = send_two_of_four_tubes()
+    keyed = Player { ..ann, client: ann.client.with_header("idempotency-key", "key-1") }
+    reply = simulate(() => keyed.withdraw(1))
+    if reply.end is :status(200) { expect dates_left(ann) == 1 }
+    expect keyed.withdraw(1).status() == 200 and dates_left(ann) == 1
+
+    expect ann.post("/samples/1/send").status() == 200
+    expect keyed.withdraw(1).text_at("status") == "sealed"
+    expect ann.get("/samples").text_at("samples.0.status") == "at_lab" and dates_left(ann) == 0
+  })
+}
+
+test "a late retry of a send doesn't undo a withdrawal" {
+  with_server(() => {
+    ann = known_season(admin()).add_player("ann")
+    expect ann.sample("A1", 419).status() == 201
+    keyed = Player { ..ann, client: ann.client.with_header("idempotency-key", "key-1") }
+    sent = keyed.post("/samples/1/send")
+    expect ann.withdraw(1).status() == 200
+    expect keyed.post("/samples/1/send").body == sent.body and dates_left(ann) == 5
+  })
+}
