@@ -231,21 +231,24 @@ test "a team can't read a result and then have its date back" {
 
 test "teammates who withdraw the same tube at once get one date back" {
   with_server(() => {
-    (class, ann) = send_two_of_four_tubes()
+    class = known_season(admin())
+    ann = class.add_player("ann")
+    ann.date("A1", 419)
     team = [ann, class.enroll("bo", ann.path), class.enroll("cy", ann.path)]
     replies = simulate(only: [], () => tasks.map_index(3, i => team[i].withdraw(1)))
     expect replies.map(reply => reply.status()).sorted() == [200, 409, 409]
-    expect dates_left(ann) == 1
+    expect dates_left(ann) == 5
   })
 }
 
 test "a team that withdraws a tube as its day begins gets the date or the result, and not both" {
   with_server(() => {
-    (class, ann) = send_two_of_four_tubes()
-    class.pass_days(2)
+    class = open_season(admin(), `{"name":"Spring","seed":2,"terms":{"dates":1,"lab_days":1}}`)
+    ann = class.add_player("ann")
+    ann.date("A1", 419)
     calls = [
       ann.client.new_request("DELETE", "{ann.path}/samples/1/send", ""),
-      class.instructor.new_request("PUT", "{class.path}/day", `{"day":4}`),
+      class.instructor.new_request("PUT", "{class.path}/day", `{"day":2}`),
     ]
 
     replies = simulate(only: [], () => tasks.map_index(2, i => calls[i].send()))
