@@ -42,3 +42,47 @@ NOTES.md describes each of these, so none counts as a bug. The eight settled rul
 
 NOTES.md's open question, on `already_reported`, still needs an answer. The ticket lists no such
 refusal, but without it a team could read a result and then take its date back.
+
+## 2027-01-08, at a6c9cfe: no bug found
+
+This looked where the review above didn't. Tried on the built server, over HTTP:
+- 140 sites, including 2 and 10 squares a side with 3 and 40 events, each dug to bedrock and compared
+  with its history, and rebuilt from the seed that the history gives. Their 1,555 tubes were each lit
+  right through or 1 cm short of it. Each had a random proposal, whose `against_layering`, `left_out`
+  and `pairs` were worked out separately.
+- Logging out, a dismissed and reappointed instructor, a student who changes teams, the admin as a
+  player, and restarts with another admin's name or password. 300 students joined from one address.
+- Racing past the limits of 1,000 seasons, 100 teams and 100 students. Each stopped exactly there.
+- 150 closes that raced with proposals, and 12 stops (SIGKILL and SIGTERM) while 12 teams took tubes,
+  followed by retries. Nothing that was acknowledged was lost or done twice.
+- A disk that refuses a write, by a limit on file size. The reply was 507, the earlier proposal stayed,
+  and writes worked again once there was room.
+- 100 teams with 2,500 contradictions and 100 findings each, and 408 reads and proposals at once. All
+  were answered within 1.1 s, even on one core.
+- Scores and days at and past their limits, the longest argument with every byte escaped, HEAD on
+  hidden routes, odd paths, and README.md's short season, run as it's written.
+
+### For the owner to decide
+An owner could have wanted each of the first five, and the last is the server library's way, so none
+counts as a bug. The examples have seed 2 and the usual site and terms. The questions above are still open.
+
+1. **Findings that say nothing fill the tally, and credit a bad tube.** In E1 dig 964, sample 198, dig
+   198 and 703, and send the tube. On day 4, citing it, state `"youngest": 0` for 198, 703 and 460, and
+   `"oldest": 100000` for 964. The tally is 4 `shown` and nothing else. The tube is `dates_too_old`, by
+   over 1,000 years, and yet has `findings_shown` 4. That follows the ticket on findings, but the
+   instructor's list can't tell this team from one that argued well.
+2. **Written work can be replaced with no warning, and can't be got back.** Ann proposes an argument and
+   a finding. Her teammate then proposes, and hers is gone, even if he sends `If-None-Match: *` or an
+   `If-Match` that fits nothing. Likewise, scoring `{"points": 60, "comment": "Long feedback"}` and then
+   correcting it with `{"points": 65}` erases the comment.
+3. **A team that handed nothing in can never be scored.** Closing the season gives no warning of it. Its
+   proposal then gets `season_closed`, and even 0 points with a comment gets `no_proposal`.
+4. **Closing a season gives away any other with the same seed and site.** Make a second season from the
+   first one's drawn seed, as for two sections of a class, and close the first. A student who is in
+   both gets `still_hidden` for the second's history, but reads the very same one from the first.
+5. **The assessment doesn't tell an opened tube from a badly taken one.** Sample 964 in E1 on day 1 and
+   open it, and sample it again on day 3, when light has gone through. Both are `exposed_to_light`,
+   though the first was a good tube, used to check the grains as the guide teaches.
+6. **A classmate can keep the instructor from logging in.** While two loops sent wrong passwords for
+   `lab`, the right one got 429 from the same address, as it would behind a classroom's one router.
+   Tokens already given out, and another student's login, still worked.
