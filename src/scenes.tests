@@ -97,6 +97,10 @@ pub fn Player.withdraw(self, number: Int) -> Reply {
   @client.delete("{@path}/samples/{number}/send")
 }
 
+pub fn Player.set_aside(self, number: Int) {
+  expect @client.put("{@path}/samples/{number}/set-aside", "").status() == 200
+}
+
 pub fn Player.propose(self, take oldest_first: List<Int>) -> Reply {
   body = json.object().put("oldest_first", oldest_first).put("argument", "So says {@client.name}.")
   @client.put("{@path}/proposal", body.finish())

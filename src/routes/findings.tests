@@ -129,10 +129,6 @@ fn standings(reply: Reply) -> List<Text> {
 
 const unsupported = "unsupported [] []"
 
-fn set_aside(player: Player, number: Int) {
-  expect player.client.put("{player.path}/samples/{number}/set-aside", "").status() == 200
-}
-
 test "a finding's standing follows the evidence, without being proposed again" {
   with_server(() => {
     (class, ann) = send_five_tubes()
@@ -148,12 +144,12 @@ test "a finding's standing follows the evidence, without being proposed again" {
     expected[5] = "refuted [] [1]"
     expect standings(ann.get("/proposal")) == expected
 
-    set_aside(ann, 2)
+    ann.set_aside(2)
     expected[2] = "supported [] [1,3]"
     expect standings(ann.get("/proposal")) == expected
     expect ann.get("/assessment").status() == 403
 
-    set_aside(ann, 1)
+    ann.set_aside(1)
     for i in [1, 2, 5] { expected[i] = unsupported }
     expect standings(ann.get("/proposal")) == expected
   })
@@ -163,7 +159,7 @@ test "one year decides a standing, and findings outlast a restart" {
   with_server(() => {
     (class, ann) = send_five_tubes()
     class.pass_days(3)
-    set_aside(ann, 2)
+    ann.set_aside(2)
     first = state(ann, a_to_g)
     expect first.json_at("findings.5")
       == `{"layer":964,"oldest":1289,"samples":[],"standing":"refuted","through":[],"rests_on":[1]}`
@@ -201,7 +197,7 @@ test "the assessment tells shown findings from lucky ones, and credits their sam
     (class, ann) = send_five_tubes()
     bo = class.add_player("bo")
     class.pass_days(3)
-    set_aside(ann, 2)
+    ann.set_aside(2)
     proposed = state(ann, a_to_g)
     class.close()
 
@@ -254,7 +250,7 @@ test "the instructor's list has each team's tally, and no student sees it" {
     _ = class.add_team("Silent")
     expect class.add_player("cy").propose([964]).status() == 200
     class.pass_days(3)
-    set_aside(ann, 2)
+    ann.set_aside(2)
     expect state(ann, a_to_g).status() == 200
     if each(true, false) { class.close() }
 
