@@ -26,12 +26,23 @@ pub fn combine(contacts: [Contact], dates: [Date], layers: [Layer]) -> Chronolog
   // However our dates disagree, we're never shown a range that ends before it begins.
   claim every estimate in result.estimates { estimate.allows_an_age() }
 
+  // Nor are we shown ranges that keep a layer from being strictly older than one above it.
+  claim every upper in result.estimates {
+    every lower in result.estimates { leaves_room(contacts, upper, lower) }
+  }
+
   layering = Layering(contacts)
   contradictions = find_contradictions(layering, dates)
   undisputed = without_disputed(dates, contradictions)
   estimates = layers.map(layer => estimate_age(layering, undisputed, layer))
   prove every estimate in estimates { estimate.allows_an_age() } by {
     ends_are_in_order(layering, dates, contradictions, estimate)
+  }
+
+  prove every upper in estimates {
+    every lower in estimates { leaves_room(contacts, upper, lower) }
+  } by {
+    layers_are_in_order(layering, dates, contradictions, upper, lower)
   }
 
   Chronology { estimates, contradictions }
@@ -171,6 +182,41 @@ proof fn ends_are_in_order(
 
   if estimate.youngest is some(above) and estimate.oldest is some(below) {
     extends_chain(layering, above.date.layer, below.layers, estimate.layer, below.date.layer)
+  }
+}
+
+// No ages fit contacts that go round in a circle, and no site has those.
+spec fn leaves_room(contacts: [Contact], upper: Estimate, lower: Estimate) -> Bool {
+  if lies_over(contacts, upper.layer, lower.layer)
+      and not lies_over(contacts, lower.layer, upper.layer)
+      and upper.youngest is some(above)
+      and lower.oldest is some(below) {
+    above.years < below.years
+  }
+}
+
+// Two dates that left no room would be joined by a chain through both layers, and so be disputed.
+proof fn layers_are_in_order(
+  layering: Layering,
+  dates: [Date],
+  contradictions: [Contradiction],
+  upper: Estimate,
+  lower: Estimate,
+) {
+  require are_contradictions(layering.contacts, dates, contradictions)
+  require is_supported(layering.contacts, undisputed_of(dates, contradictions), upper)
+  require is_supported(layering.contacts, undisputed_of(dates, contradictions), lower)
+
+  claim leaves_room(layering.contacts, upper, lower)
+
+  if layering.chain(upper.layer, lower.layer) is some(between)
+      and upper.youngest is some(above)
+      and lower.oldest is some(below) {
+    extends_chain(layering, above.date.layer, between, upper.layer, lower.layer)
+    extends_chain(layering, above.date.layer, below.layers, lower.layer, below.date.layer)
+
+    // If both dates were from one layer, the chain would be a circle.
+    extends_chain(layering, lower.layer, above.layers, above.date.layer, upper.layer)
   }
 }
 

@@ -34,9 +34,19 @@ test "ranges that overlap narrow each other, but only once a contact joins them"
   expect combined(stack, dates).range(each(0, 1)) == (some(1_000), some(1_100))
 }
 
-test "ranges that only touch don't contradict each other" {
-  found = combined(stack, [(0, 1_000, 1_200), (1, 800, 1_000)])
+test "ranges that only touch contradict each other if one lies above the other" {
+  found = combined(stack, [(0, 1_000, 1_200), (each(1..=3), 800, 1_000)])
+  expect found.contradictions.size == 1 and found.range(0) == (none, none)
+}
+
+test "ranges may touch in one layer, in layers that lie apart, or if the lower is the older" {
+  found = combined(stack, [(0, 1_000, 1_200), (0, 800, 1_000), (4, 800, 1_000), (1, 1_200, 1_300)])
   expect found.contradictions.is_empty() and found.range(0) == (some(1_000), some(1_000))
+}
+
+test "ranges that share two years don't contradict each other, however many layers lie between" {
+  found = combined(stack, [(0, 1_000, 1_200), (3, 800, 1_001)])
+  expect found.contradictions.is_empty() and found.range(each(0..=3)) == (some(1_000), some(1_001))
 }
 
 test "a contradiction names every layer between its dates, and neither date narrows a range" {
@@ -52,10 +62,11 @@ test "two dates of one layer can contradict each other" {
   expect found.contradictions is [only] and only.layers == [Layer(0)]
 }
 
-// A plain model. It passes limits across single contacts until nothing changes.
+// A plain model. It passes limits across single contacts until nothing changes. Each layer is at
+// least `gap` older than the one on it.
 const unlimited = 1_000
 
-fn relaxed(contacts: [(Int, Int)], dates: [(Int, Int, Int)]) -> List<(Int, Int)> {
+fn relaxed(contacts: [(Int, Int)], dates: [(Int, Int, Int)], gap: Int = 0) -> List<(Int, Int)> {
   var ranges = List.filled(layer_count, (-unlimited, unlimited))
   for (layer, youngest, oldest) in dates {
     ranges[layer] = (max(ranges[layer].0, youngest), min(ranges[layer].1, oldest))
@@ -63,16 +74,19 @@ fn relaxed(contacts: [(Int, Int)], dates: [(Int, Int, Int)]) -> List<(Int, Int)>
 
   for _ in 0..layer_count {
     for (upper, lower) in contacts {
-      ranges[lower].0 = max(ranges[lower].0, ranges[upper].0)
-      ranges[upper].1 = min(ranges[upper].1, ranges[lower].1)
+      if upper == lower { continue }
+      ranges[lower].0 = max(ranges[lower].0, ranges[upper].0 + gap)
+      ranges[upper].1 = min(ranges[upper].1, ranges[lower].1 - gap)
     }
   }
 
   ranges
 }
 
+// Any number of layers can form within a year, so this splits each year into a step for each.
 fn is_possible(contacts: [(Int, Int)], dates: [(Int, Int, Int)]) -> Bool {
-  relaxed(contacts, dates).all(((youngest, oldest)) => youngest <= oldest)
+  in_steps = dates.map(((layer, start, end)) => (layer, start * layer_count, end * layer_count))
+  relaxed(contacts, in_steps, gap: 1).all(((youngest, oldest)) => youngest <= oldest)
 }
 
 type Index = Int where 0 <= it < layer_count
