@@ -22,6 +22,8 @@
 11. Withdrawing a tube changes no other tube, and none of our digs. A refused withdrawal changes nothing.
 12. A tube that we've withdrawn and sent again waits the laboratory's full time from the day that we
     sent it again.
+13. Our chronology always leaves room for a layer to be strictly older than each one that our dug
+    contacts put above it.
 
 ## Other rules
 The owner has settled these eight:
@@ -67,7 +69,9 @@ On the rest:
   nothing, even if the tube has moved since. Sending a withdrawn tube again takes a new key.
 - The same layer in the same square always gives the same range, for every team.
 - A contact counts only once the team has dug through it. Layers that lie side by side show nothing.
-- Two ranges that only touch don't contradict each other.
+- Layers may be less than a year apart. So a range's ends aren't moved in as they pass to another
+  layer, and ranges that share two years fit any number of layers.
+- Contradictions, standings and verdicts follow today's rules, even in a season that's already closed.
 - A proposal lists only layers that the team has uncovered, once each. It may leave some out, or go
   against the layering. In the assessment, a pair is missed if either of its layers is left out.
 - An event that later pits removed entirely isn't part of the true history.

@@ -1,5 +1,5 @@
-// Combines a team's dates with its layering. A layer is at least as old as anything above it, and
-// no older than anything below it.
+// Combines a team's dates with its layering. A layer is strictly older than anything above it,
+// though perhaps by less than a year, so a range's ends pass from layer to layer unchanged.
 import ./layering { Contact, Layering, extends_chain, is_chain, lies_over }
 import ./sample { AgeRange }
 import ./site { Layer }
@@ -7,7 +7,7 @@ import ./site { Layer }
 // The laboratory's range for one sample.
 pub data Date { sample: Int, layer: Layer, age: AgeRange }
 
-// `upper` dates wholly older than `lower`, though `layers` leads down from the one to the other.
+// `upper` dates too old for `lower`, given that `layers` leads down from the one to the other.
 pub data Contradiction { upper: Date, lower: Date, layers: List<Layer> }
 
 // One end of a layer's range, with the date that sets it and the layers between them, top first.
@@ -59,8 +59,8 @@ pub fn undisputed_dates(layering: Layering, dates: [Date]) -> List<Date> {
 
 pub spec fn is_disputed(contacts: [Contact], dates: [Date], date: Date) -> Bool {
   any other in dates {
-    (date.age.youngest > other.age.oldest and lies_over(contacts, date.layer, other.layer))
-      or (other.age.youngest > date.age.oldest and lies_over(contacts, other.layer, date.layer))
+    (is_too_old_for(date, other) and lies_over(contacts, date.layer, other.layer))
+      or (is_too_old_for(other, date) and lies_over(contacts, other.layer, date.layer))
   }
 }
 
@@ -75,7 +75,8 @@ fn find_contradictions(layering: Layering, dates: [Date]) -> List<Contradiction>
 }
 
 fn compare(layering: Layering, upper: Date, lower: Date) -> Contradiction? {
-  if upper.age.youngest <= lower.age.oldest { return none }
+  if upper.age.youngest < lower.age.oldest { return none }
+  if upper.age.youngest == lower.age.oldest and upper.layer == lower.layer { return none }
   Contradiction { upper, lower, layers: try layering.chain(upper.layer, lower.layer) }
 }
 
@@ -114,8 +115,17 @@ spec fn undisputed_of(dates: [Date], contradictions: [Contradiction]) -> [Date] 
   })
 }
 
+// Two dates of one layer can share an age, but a layer beneath needs an older one.
+spec fn is_too_old_for(upper: Date, lower: Date) -> Bool {
+  if upper.layer == lower.layer {
+    upper.age.youngest > lower.age.oldest
+  } else {
+    upper.age.youngest >= lower.age.oldest
+  }
+}
+
 spec fn clashes(contacts: [Contact], upper: Date, lower: Date, layers: [Layer]) -> Bool {
-  upper.age.youngest > lower.age.oldest and is_chain(contacts, layers, upper.layer, lower.layer)
+  is_too_old_for(upper, lower) and is_chain(contacts, layers, upper.layer, lower.layer)
 }
 
 // Each one that's reported is real, and each pair of dates that clash is reported.
@@ -228,7 +238,7 @@ pub proof fn keeps_every_possible_history(
   layers: [Layer],
   ages: Map<Layer, Int>,
 ) {
-  require follows_contacts(contacts, ages)
+  require fits_contacts(ages, contacts)
   require every date in dates { date.age.holds(age_of(ages, date.layer)) }
 
   claim combine(contacts, dates, layers).contradictions.is_empty()
@@ -237,31 +247,47 @@ pub proof fn keeps_every_possible_history(
       and if estimate.oldest is some(bound) { age_of(ages, estimate.layer) <= bound.years }
   }
 
-  prove every chain: List<Layer>, top: Layer, bottom: Layer {
-    if is_chain(contacts, chain, top, bottom) { age_of(ages, top) <= age_of(ages, bottom) }
-  } by {
-    older_down_chain(contacts, ages, chain, top, bottom)
-  }
+  lower_is_older(ages, contacts)
 }
 
 pub spec fn age_of(ages: Map<Layer, Int>, layer: Layer) -> Int { ages.get(layer) else 0 }
 
-spec fn follows_contacts(contacts: [Contact], ages: Map<Layer, Int>) -> Bool {
-  every contact in contacts { age_of(ages, contact.upper) <= age_of(ages, contact.lower) }
+pub spec fn fits_contacts(ages: Map<Layer, Int>, contacts: [Contact]) -> Bool {
+  every contact in contacts { age_of(ages, contact.upper) < age_of(ages, contact.lower) }
 }
 
-proof fn older_down_chain(
-  contacts: [Contact],
+pub proof fn lower_is_older(ages: Map<Layer, Int>, contacts: [Contact]) {
+  require fits_contacts(ages, contacts)
+
+  claim every top: Layer, bottom: Layer {
+    if lies_over(contacts, top, bottom) {
+      top == bottom or age_of(ages, top) < age_of(ages, bottom)
+    }
+  }
+
+  prove every chain: List<Layer>, top: Layer, bottom: Layer {
+    if is_chain(contacts, chain, top, bottom) {
+      top == bottom or age_of(ages, top) < age_of(ages, bottom)
+    }
+  } by {
+    older_at_end(ages, contacts, chain, top, bottom)
+  }
+}
+
+proof fn older_at_end(
   ages: Map<Layer, Int>,
+  contacts: [Contact],
   chain: [Layer],
   top: Layer,
   bottom: Layer,
 ) {
-  require follows_contacts(contacts, ages)
+  require fits_contacts(ages, contacts)
 
-  claim if is_chain(contacts, chain, top, bottom) { age_of(ages, top) <= age_of(ages, bottom) }
+  claim if is_chain(contacts, chain, top, bottom) {
+    top == bottom or age_of(ages, top) < age_of(ages, bottom)
+  }
 
   if chain.size > 1 {
-    older_down_chain(contacts, ages, chain[..chain.size - 1], top, chain[chain.size - 2])
+    older_at_end(ages, contacts, chain[..chain.size - 1], top, chain[chain.size - 2])
   }
 }

@@ -1,7 +1,7 @@
 // Which layers are known to lie above which, by following contacts from square to square.
 import ./site { Layer }
 
-// One layer was seen to lie directly on another, so it can't be the older of the two.
+// One layer was seen to lie directly on another, so it's the younger of the two.
 pub data Contact { upper: Layer, lower: Layer }
 
 // A chain goes down from `top` to `bottom`, one contact at a time. A layer alone is a chain.

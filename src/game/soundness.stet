@@ -1,18 +1,13 @@
 // Proves that a finding's standing and verdict can be trusted. A history here is any ages for the
 // layers. Nothing calls this code.
-import ./chronology { age_of }
+import ./chronology { age_of, fits_contacts, lower_is_older }
 import ./evidence { chronology_on, evidence_on }
 import ./finding { Finding }
-import ./layering { Contact, is_chain, lies_over }
 import ./site { Event, Layer, Site }
 import ./square { Square }
 import ./standing { judge }
 import ./trench { Trench }
 import ./verdict { Assessed, are_ages_of, assess }
-
-spec fn fits_contacts(ages: Map<Layer, Int>, contacts: [Contact]) -> Bool {
-  every contact in contacts { age_of(ages, contact.upper) < age_of(ages, contact.lower) }
-}
 
 pub proof fn supported_is_true(finding: Finding, day: Int, trench: Trench, ages: Map<Layer, Int>) {
   require fits_contacts(ages, trench.contacts())
@@ -85,40 +80,4 @@ pub proof fn misled_names_mixed_sand(
   }
 
   lower_is_older(ages, trench.contacts())
-}
-
-proof fn lower_is_older(ages: Map<Layer, Int>, contacts: [Contact]) {
-  require fits_contacts(ages, contacts)
-
-  claim every top: Layer, bottom: Layer {
-    if lies_over(contacts, top, bottom) {
-      top == bottom or age_of(ages, top) < age_of(ages, bottom)
-    }
-  }
-
-  prove every chain: List<Layer>, top: Layer, bottom: Layer {
-    if is_chain(contacts, chain, top, bottom) {
-      top == bottom or age_of(ages, top) < age_of(ages, bottom)
-    }
-  } by {
-    older_at_end(ages, contacts, chain, top, bottom)
-  }
-}
-
-proof fn older_at_end(
-  ages: Map<Layer, Int>,
-  contacts: [Contact],
-  chain: [Layer],
-  top: Layer,
-  bottom: Layer,
-) {
-  require fits_contacts(ages, contacts)
-
-  claim if is_chain(contacts, chain, top, bottom) {
-    top == bottom or age_of(ages, top) < age_of(ages, bottom)
-  }
-
-  if chain.size > 1 {
-    older_at_end(ages, contacts, chain[..chain.size - 1], top, chain[chain.size - 2])
-  }
 }
