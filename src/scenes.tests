@@ -106,9 +106,17 @@ pub fn Player.propose(self, take oldest_first: List<Int>) -> Reply {
   @client.put("{@path}/proposal", body.finish())
 }
 
+// Proposes a history in place of the one with this revision.
+pub fn Player.revise(self, take oldest_first: List<Int>, replaces: Int) -> Reply {
+  body = json.object().put("oldest_first", oldest_first).put("argument", "So says {@client.name}.")
+  @client.put("{@path}/proposal", body.put("replaces", replaces).finish())
+}
+
 // Proposes a history with findings, each of which is given as JSON.
 pub fn Player.argue(self, take oldest_first: List<Int>, findings: [Str]) -> Reply {
   list = json.parse("[{findings.join(",")}]").root().tree()
   body = json.object().put("oldest_first", oldest_first).put("argument", "So says {@client.name}.")
   @client.put("{@path}/proposal", body.put("findings", list).finish())
 }
+
+pub fn refusal_of(reply: Reply) -> Text { "{reply.status()} {reply.text_at("error")}" }

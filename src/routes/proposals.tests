@@ -1,5 +1,6 @@
-import server/scenarios
-import ../scenes { Player, admin, known_season, with_server }
+import tasks
+import server/scenarios { Reply, kill, start }
+import ../scenes { Class, Player, admin, known_season, refusal_of, with_server }
 
 with scenarios
 
@@ -53,5 +54,82 @@ test "a late repeat doesn't undo a revision, and a reused key isn't taken for a 
     expect keyed.propose([964]).body == first.body
     expect keyed.propose([419]).text_at("error") == "key_reused"
     expect ann.get("/proposal").json_at("oldest_first") == "[964,419]"
+  })
+}
+
+// A proposal's revision and order.
+fn summary(reply: Reply) -> Text { "{reply.int_at("revision")} {reply.json_at("oldest_first")}" }
+
+fn two_teammates() -> (Class, Player, Player) {
+  class = known_season(admin())
+  ann = class.add_player("ann")
+  bob = class.enroll("bob", ann.path)
+  (class, ann, bob)
+}
+
+const changed = "409 proposal_changed"
+
+test "a teammate can't wipe out a proposal without knowing of it" {
+  with_server(() => {
+    (_, ann, bob) = two_teammates()
+    hers = ann.argue([964], [`{"older":964,"younger":419}`])
+    expect bob.propose([419]).status() == 409
+    expect bob.get("/proposal").body == hers.body
+  })
+}
+
+test "only its author may leave out a proposal's revision, and every other refusal comes first" {
+  with_server(() => {
+    (class, ann, bob) = two_teammates()
+    expect refusal_of(ann.revise([964], replaces: 1)) == changed
+    for revision in [1, 2] { expect ann.propose([964]).int_at("revision") == revision }
+
+    expect refusal_of(bob.propose([419])) == changed
+    for other in [1, 3, Int.max_value()] { expect refusal_of(bob.revise([419], other)) == changed }
+    for misshapen in ["0", "null", "-1", "1.5", `"2"`, "true", "[2]"] {
+      body = `{"oldest_first":[419],"argument":"So.","replaces":` + misshapen + "}"
+      expect bob.client.put("{bob.path}/proposal", body).status() == 400
+    }
+
+    finding = `{"older":964,"younger":419}`
+    expect refusal_of(bob.propose([703])) == "409 unknown_layer"
+    expect refusal_of(bob.argue([419], [finding, finding])) == "409 repeated_finding"
+
+    class.close()
+    expect refusal_of(bob.revise([419], replaces: 1)) == "409 season_closed"
+    expect summary(class.instructor.get("{ann.path}/proposal")) == "2 [964]"
+  })
+}
+
+test "revisions and authors outlast a restart, and a repeat shows the revision that it first got" {
+  with_server(() => {
+    (_, ann, bob) = two_teammates()
+    for _ in 0..2 { expect ann.propose([964]).status() == 200 }
+    keyed = Player { ..bob, client: bob.client.with_header("idempotency-key", "key-1") }
+    expect summary(keyed.revise([419], replaces: 2)) == "3 [419]"
+
+    kill()
+    start([])
+    expect refusal_of(ann.propose([964])) == changed
+    expect summary(ann.revise([964], replaces: 3)) == "4 [964]"
+    repeat = keyed.revise([419], replaces: 2)
+    expect repeat.status() == 200 and summary(repeat) == "3 [419]"
+    expect summary(bob.get("/proposal")) == "4 [964]"
+  })
+}
+
+test "of two teammates who propose at once, one is kept and the other is told" {
+  with_server(() => {
+    (_, ann, bob) = two_teammates()
+    (team, current) = ([ann, bob], each(0, 4))
+    for _ in 0..current { expect ann.propose([964]).status() == 200 }
+    replies = simulate(only: [], () => tasks.map_index(2, i => {
+      if current == 0 { team[i].propose([419]) } else { team[i].revise([419], current) }
+    }))
+
+    expect replies.sorted_by(reply => reply.status()) is [kept, refused]
+      and kept.int_at("revision") == current + 1
+      and ann.get("/proposal").body == kept.body
+      and refusal_of(refused) == changed
   })
 }

@@ -1,6 +1,8 @@
 import tasks
 import server/scenarios { anonymous, kill, start }
-import ../scenes { Class, Player, admin, known_season, open_season, target, with_server }
+import ../scenes {
+  Class, Player, admin, known_season, open_season, refusal_of, target, with_server,
+}
 
 with scenarios
 
@@ -97,8 +99,6 @@ fn send_two_of_four_tubes() -> (Class, Player) {
 }
 
 fn dates_left(player: Player) -> Int { player.get("/samples").int_at("dates_left") }
-
-fn refusal_of(reply: scenarios.Reply) -> Text { "{reply.status()} {reply.text_at("error")}" }
 
 fn swap_mixed_tube(ann: Player) {
   expect refusal_of(ann.post("/samples/4/send")) == "409 no_dates_left"
