@@ -133,3 +133,46 @@ test "of two teammates who propose at once, one is kept and the other is told" {
       and refusal_of(refused) == changed
   })
 }
+
+type Teammate = Int where 0 <= it < 3
+type Offset = Int where -1 <= it <= 1
+
+// `names` is how far its `replaces` is from the team's current revision.
+data Attempt { by: Teammate, names: Offset? }
+
+fn hand_in(player: Player, replaces: Int?) -> Reply {
+  if replaces is some(revision) { player.revise([964], revision) } else { player.propose([964]) }
+}
+
+test "however teammates take turns, only its author or one who names it replaces a proposal" (
+  attempts: List<Attempt>,
+) {
+  with_server(() => {
+    (class, ann, bob) = two_teammates()
+    team = [ann, bob, class.enroll("cy", ann.path)]
+    var accepted = List<(Player, Int?, Reply)>()
+    for key, attempt in attempts {
+      client = team[attempt.by].client.with_header("idempotency-key", "key-{key}")
+      player = Player { client, path: ann.path }
+      replaces = attempt.names.map(offset => max(accepted.size + offset, 1))
+      before = player.get("/proposal")
+      loses_no_others = before.status() == 404 or before.contains("So says {client.name}.")
+
+      reply = hand_in(player, replaces)
+      if replaces == accepted.size or (replaces is none and loses_no_others) {
+        expect reply.status() == 200 and ann.get("/proposal").body == reply.body
+        accepted.push((player, replaces, reply))
+      } else {
+        expect ann.get("/proposal").body == before.body
+        expect refusal_of(reply) == changed
+      }
+    }
+
+    latest = ann.get("/proposal").body
+    for i, (player, replaces, first) in reverse accepted {
+      expect first.int_at("revision") == i + 1
+      expect hand_in(player, replaces).body == first.body
+      expect ann.get("/proposal").body == latest
+    }
+  })
+}
