@@ -24,6 +24,7 @@
     sent it again.
 13. Our chronology always leaves room for a layer to be strictly older than each one that our dug
     contacts put above it.
+14. A teammate replaces my proposal only by naming its revision. A refused proposal changes nothing.
 
 ## Other rules
 The owner has settled these eight:
@@ -63,6 +64,9 @@ On the rest:
 - A season can be closed on any day. Results that are still at the laboratory then never arrive.
   Teams and students can still be added afterward, and can read the history but not play.
 - A proposal that's repeated under its idempotency key is judged by the evidence as it is by then.
+- A proposal that was saved before there were revisions is revision 1, and counts as written by nobody.
+  A repeat of any from that time shows revision 1.
+- A `replaces` over 2^63 - 1 gets 400, like any other number that large.
 - Trying to sample clay is refused, and costs no tube. A tube that has been sent can't be opened,
   unless it's withdrawn first.
 - A send or a withdrawal that's repeated under its idempotency key gets its first reply and does

@@ -27,6 +27,8 @@ fn set_up_class(name: Str) -> Customer {
   past = known_season(instructor)
   graduate = past.add_player("{name}_graduate")
   graduate.date("E1", 964)
+  expect graduate.propose([964]).status() == 200
+  expect graduate.revise([964], replaces: 1).status() == 200
   expect graduate.argue([964], each_form).status() == 200
   past.close()
   expect instructor.put("{graduate.path}/score", `{"points":50}`).status() == 204

@@ -207,6 +207,16 @@ fn guard_proposals(before: State, after: State, edit tx: Tx) {
   in_season = after.proposals.all_changes(before.proposals, (id, _, _) => before.is_in_play(id))
   kept_in_season = tx.keeps_rule("a proposal changes only while the season is open", in_season)
   proved require kept_in_season
+
+  // A revision that came round again could be named by a teammate who had read the earlier one.
+  is_next = after.proposals.all_changes(before.proposals, (_, was, now) => {
+    now is some(later)
+      and later.revision - 1 == (was?.revision else 0)
+      and later.author == tx.user_id
+  })
+
+  kept_is_next = tx.keeps_rule("a proposal has the next revision, and names its author", is_next)
+  proved require kept_is_next
 }
 
 fn guard_scores(before: State, after: State, edit tx: Tx) {

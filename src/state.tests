@@ -211,14 +211,27 @@ test "a tube keeps the day that it was taken, and the grains that it showed" {
   expect not opened.allows("ann", state => state.trenches.put("red", sealed.trench_of("red")))
 }
 
-fn propose(edit state: State) {
-  state.proposals.put("red", Proposal { oldest_first: [new_flood.layer], argument: "It's on top." })
+fn State.propose(edit self, author: Text?, revision: Int = 1) {
+  proposal = Proposal { oldest_first: [new_flood.layer], argument: "It's on top." }
+  @proposals.put("red", Proposal { ..proposal, revision, author })
 }
 
 test "only its team changes a proposal, while the season is open" {
-  expect spring().allows("ann", propose)
-  expect not spring().allows(each("ida", "bo"), propose)
-  expect not closed_spring().allows("ann", propose)
+  user = each("ann", "ida", "bo")
+  expect spring().allows(user, state => state.propose(user)) == (user == "ann")
+  expect not closed_spring().allows(user, state => state.propose(user))
+}
+
+test "a proposal has the next revision and its true author, and is never removed" {
+  var state = spring()
+  revision = each(1..=4)
+  expect state.allows("ann", after => after.propose("ann", revision)) == (revision == 1)
+  expect not state.allows("ann", after => after.propose("bo"))
+  expect not state.allows("ann", after => after.propose(none))
+
+  state.propose("bo", revision: 2)
+  expect state.allows("ann", after => after.propose("ann", revision)) == (revision == 3)
+  expect not state.allows("ann", after => after.proposals.remove("red"))
 }
 
 fn give_score(edit state: State) { state.scores.put("red", Score { points: 100, comment: "" }) }
@@ -226,6 +239,6 @@ fn give_score(edit state: State) { state.scores.put("red", Score { points: 100, 
 test "only its instructor scores a team, once it has proposed and the season is closed" {
   (user, is_closed, has_proposed) = (each("ida", "ann", "jo"), each(true, false), each(true, false))
   var state = if is_closed { closed_spring() } else { spring() }
-  if has_proposed { propose(edit state) }
+  if has_proposed { state.propose("ann") }
   expect state.allows(user, give_score) == (user == "ida" and is_closed and has_proposed)
 }

@@ -13,7 +13,34 @@ pub type Order = List<Layer> where not it.is_empty(), "must list a layer"
 pub type Argument = Text
   where not it.is_blank() and it.size <= 20_000, "must have 1 to 20,000 bytes"
 
-pub data Proposal { oldest_first: Order, argument: Argument, findings: List<Finding> = [] }
+pub type Revision = Int where 1 <= it
+
+pub data Proposal {
+  oldest_first: Order,
+  argument: Argument,
+  findings: List<Finding> = [],
+  revision: Revision = 1,
+  author: Text? = none,  // It's none for one that was saved before authors were kept.
+}
+
+// The revision of a new proposal by `author`, if it may take the place of the team's current one.
+pub fn next_revision(current: Proposal?, author: Str, replaces: Revision?) -> Revision {
+  claim succeeds
+    == (replaces == current?.revision or (replaces is none and current?.author == author))
+  claim if succeeds { result == (current?.revision else 0) + 1 }
+
+  // My proposal is never replaced by a teammate who hasn't named it.
+  claim if succeeds and current is some(mine) and mine.author != author {
+    replaces == mine.revision
+  }
+
+  match (current, replaces) {
+    (none, none) => 1
+    (some(latest), none) if latest.author == author => latest.revision + 1
+    (some(latest), some(named)) if latest.revision == named => latest.revision + 1
+    else => fail Refusal.proposal_changed
+  }
+}
 
 // A buried layer is refused in the same way as one that doesn't exist, so guessing finds nothing.
 pub fn Proposal.check_allowed(self, season: Season, trench: Trench) {

@@ -19,3 +19,9 @@ test "a wrong order is pointed out only where the team's own digging shows it" {
   expect proposing([new_flood, old_flood]).against_layering(trench) is [chain]
     and chain == [new_flood.layer, floor.layer, old_flood.layer]
 }
+
+test "a proposal that was saved without a revision or an author is the first, and is nobody's" {
+  saved = proposing([floor])
+  expect next_revision(saved, each("ann", ""), none) fails :proposal_changed
+  expect next_revision(saved, "ann", replaces: 1) == 2
+}

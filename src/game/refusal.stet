@@ -19,6 +19,7 @@ pub table Refusal  | message: error.Sentence {
   unknown_layer    | "Your team hasn't uncovered one of those layers."
   repeated_layer   | "A history lists each layer once."
   repeated_finding | "A proposal has one finding at most for each layer's age and each pair's order."
+  proposal_changed | "Read your team's current proposal, and name its revision to replace it."
 }
 
 pub fn Refusal.to_error(self, status: u16) -> error.Error {

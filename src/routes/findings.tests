@@ -166,11 +166,12 @@ test "one year decides a standing, and findings outlast a restart" {
 
     near_misses = state(ann, [c.replace("1900", "1899"), f.replace("1289", "1290")])
     expect standings(near_misses) == [unsupported, unsupported]
-    expect state(ann, a_to_g).body == first.body
+    third = first.body.replace(`"revision":1`, `"revision":3`)
+    expect state(ann, a_to_g).body == third
 
     kill()
     start([])
-    expect ann.get("/proposal").body == first.body
+    expect ann.get("/proposal").body == third
   })
 }
 

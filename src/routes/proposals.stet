@@ -1,10 +1,10 @@
 // Handing in a history. A team may replace its own until the season is closed.
 import error
 import json { Json }
-import server/http { Request, SignedIn }
+import server/http { Request, Response, SignedIn }
 import server/verbs { Verbs }
 import ../access
-import ../game/proposal { Argument, Order, Proposal }
+import ../game/proposal { Argument, Order, Proposal, Revision, next_revision }
 import ../game/season { Season }
 import ../game/site { Layer }
 import ../game/trench { Trench }
@@ -17,6 +17,7 @@ pub fn add_routes(edit router: http.Router<Text>) {
 }
 
 pub data ProposalView is Json {
+  revision: Int,
   oldest_first: List<Layer>,
   argument: Text,
   left_out: List<Layer>,
@@ -27,6 +28,7 @@ pub data ProposalView is Json {
 pub fn view(proposal: Proposal, trench: Trench, season: Season) -> ProposalView {
   judged = proposal.judged_findings(season.day, trench)
   ProposalView {
+    revision: proposal.revision,
     oldest_first: proposal.oldest_first,
     argument: proposal.argument,
     left_out: trench.layers().keys().filter(layer => not proposal.oldest_first.has(layer)),
@@ -37,28 +39,49 @@ pub fn view(proposal: Proposal, trench: Trench, season: Season) -> ProposalView 
 
 type NewFindings = List<NewFinding> where it.size <= 100, "must list at most 100 findings"
 
-data NewProposal is Json { oldest_first: Order, argument: Argument, findings: NewFindings = [] }
+data NewProposal {
+  oldest_first: Order,
+  argument: Argument,
+  findings: NewFindings = [],
+  replaces: Revision? = none,
+}
+
+NewProposal is Json { null_is_none = false }
+
+// A write's own reply stays in memory for a day in case it's repeated. A proposal may be long, so
+// its write replies with just this.
+data Receipt is Json { revision: Revision }
+
+fn revision_in(receipt: Response) -> Revision {
+  if receipt.status == 204 { return 1 }  // It was saved before proposals had revisions.
+  json.decode<Receipt>(receipt.bytes() else panic("a receipt has a body")).revision
+}
 
 fn propose(caller: SignedIn<Text>, request: Request, id: Str, new: NewProposal) -> ProposalView {
-  proposal = Proposal {
+  draft = Proposal {
     oldest_first: new.oldest_first,
     argument: new.argument,
     findings: new.findings.map(findings.from_fields),
   }
 
-  _ = database.write(request, caller, (state, _) => {
+  receipt = database.write(request, caller, (state, tx) => {
     season = state.season_of(access.team_to_play(state, caller, id))
+    revision = {
+      draft.check_allowed(season, state.trench_of(id))
+      next_revision(state.proposals.get(id), tx.user_id, new.replaces)
+    } catch refusal {
+      // The path names no tube here, so one that's missing isn't a 404.
+      fail refusal.to_error(409)
+    }
 
-    // The path names no tube here, so one that's missing isn't a 404.
-    proposal.check_allowed(season, state.trench_of(id)) catch refusal { fail refusal.to_error(409) }
-    state.proposals.put(id, proposal)
-    http.empty(204)
+    state.proposals.put(id, Proposal { ..draft, revision, author: tx.user_id })
+    http.json_of(200, Receipt { revision })
   })
 
-  // A write's own reply stays in memory for a day in case it's repeated, and this one may be long.
+  accepted = Proposal { ..draft, revision: revision_in(receipt) }
   database.read(request, state => {
     season = state.season_of(access.team_to_view(state, caller, id))
-    view(proposal, state.trench_of(id), season)
+    view(accepted, state.trench_of(id), season)
   })
 }
 

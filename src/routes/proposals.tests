@@ -118,6 +118,22 @@ test "revisions and authors outlast a restart, and a repeat shows the revision t
   })
 }
 
+test "a repeat of a proposal that was accepted before there were revisions shows the first" {
+  expect revision_in(http.empty(204).as_repeat()) == 1
+}
+
+test "whatever fails, a proposal that's retried under its key gets just one revision" {
+  with_server(() => {
+    (_, ann, bob) = two_teammates()
+    expect ann.propose([964]).status() == 200
+    keyed = Player { ..bob, client: bob.client.with_header("idempotency-key", "key-1") }
+    reply = simulate(() => keyed.revise([419], replaces: 1))
+    if reply.end is :status(200) { expect summary(ann.get("/proposal")) == "2 [419]" }
+    expect summary(keyed.revise([419], replaces: 1)) == "2 [419]"
+    expect summary(ann.get("/proposal")) == "2 [419]"
+  })
+}
+
 test "of two teammates who propose at once, one is kept and the other is told" {
   with_server(() => {
     (_, ann, bob) = two_teammates()
