@@ -47,3 +47,24 @@ test "afterward, a team learns how its order did, and which samples were worth t
     expect found.json_at("samples.0.was_sent") == "false"
   })
 }
+
+test "correcting a score's points keeps its comment, and an empty comment clears it" {
+  with_server(() => {
+    class = known_season(admin())
+    ann = class.add_player("ann")
+    expect ann.propose([964]).status() == 200
+    class.close()
+    steps = [
+      (`{"points":50}`, 204, `{"points":50,"comment":""}`),
+      (`{"points":60,"comment":"Long feedback"}`, 204, `{"points":60,"comment":"Long feedback"}`),
+      (`{"points":65}`, 204, `{"points":65,"comment":"Long feedback"}`),
+      (`{"points":70,"comment":null}`, 400, `{"points":65,"comment":"Long feedback"}`),
+      (`{"points":65,"comment":""}`, 204, `{"points":65,"comment":""}`),
+    ]
+
+    for (sent, status, kept) in steps {
+      expect class.instructor.put("{ann.path}/score", sent).status() == status
+      expect ann.get("/assessment").json_at("score") == kept
+    }
+  })
+}
