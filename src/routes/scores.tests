@@ -68,3 +68,31 @@ test "correcting a score's points keeps its comment, and an empty comment clears
     }
   })
 }
+
+type TeamIndex = Int where 0 <= it < 2
+data Marks is Json { points: Points, comment: Comment? }
+data Marking { team: TeamIndex, is_by_student: Bool, marks: Marks }
+
+test "whoever scores whom, a team's comment is the last that its instructor sent it" (
+  markings: [Marking; 20],
+) {
+  with_server(() => {
+    class = known_season(admin())
+    teams = [class.add_player("ann"), class.add_player("bo")]
+    for player in teams { expect player.propose([964]).status() == 200 }
+    class.close()
+    for done, marking in markings {
+      scored = teams[marking.team]
+      sender = if marking.is_by_student { scored.client } else { class.instructor }
+      reply = sender.put("{scored.path}/score", json.encode(marking.marks))
+      expect reply.status() == if marking.is_by_student { 403 } else { 204 }
+
+      for team, player in teams {
+        given = markings[..done + 1].filter(it => it.team == team and not it.is_by_student)
+        comment = given.filter_map(it => it.marks.comment).last() else ""
+        expect json.decode<Marks?>(player.get("/assessment").json_at("score"))
+          == given.last().map(it => Marks { points: it.marks.points, comment })
+      }
+    }
+  })
+}
