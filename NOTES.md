@@ -25,6 +25,7 @@
 13. Our chronology always leaves room for a layer to be strictly older than each one that our dug
     contacts put above it.
 14. A teammate replaces my proposal only by naming its revision. A refused proposal changes nothing.
+15. A score's comment changes only when our instructor sends a new one.
 
 ## Other rules
 The owner has settled these eight:
@@ -79,7 +80,7 @@ On the rest:
 - A proposal lists only layers that the team has uncovered, once each. It may leave some out, or go
   against the layering. In the assessment, a pair is missed if either of its layers is left out.
 - An event that later pits removed entirely isn't part of the true history.
-- A score needs a closed season and a proposal. The instructor may revise it.
+- A score needs a closed season and a proposal. The instructor may revise it. A null `comment` gets 400.
 - Accounts, seasons and teams are never deleted. An instructor has at most 1,000 seasons, a season
   100 teams and a team 100 students. A season's or team's name has at most 200 bytes, and an
   argument or a comment 20,000.

@@ -17,7 +17,8 @@ pub fn add_routes(edit router: http.Router<Text>) {
   router.read("GET /teams/:id/assessment", show_assessment)
 }
 
-data NewScore is Json { points: Points, comment: Comment = "" }
+data NewScore { points: Points, comment: Comment? = none }
+NewScore is Json { null_is_none = false }
 
 // Until the season is closed, a team could still change what was scored.
 fn give_score(caller: SignedIn<Text>, request: Request, id: Str, new: NewScore) -> Response {
@@ -30,7 +31,8 @@ fn give_score(caller: SignedIn<Text>, request: Request, id: Str, new: NewScore) 
       fail error.conflict("That team proposed no history.", code: "no_proposal")
     }
 
-    state.scores.put(id, Score { points: new.points, comment: new.comment })
+    comment = new.comment else state.scores.get(id)?.comment else ""
+    state.scores.put(id, Score { points: new.points, comment })
     http.empty(204)
   })
 }
