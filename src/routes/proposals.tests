@@ -161,7 +161,7 @@ fn hand_in(player: Player, replaces: Int?) -> Reply {
 }
 
 test "however teammates take turns, only its author or one who names it replaces a proposal" (
-  attempts: List<Attempt>,
+  attempts: [Attempt; 20],
 ) {
   with_server(() => {
     (class, ann, bob) = two_teammates()
