@@ -96,3 +96,25 @@ test "whoever scores whom, a team's comment is the last that its instructor sent
     }
   })
 }
+
+test "a tube that was opened to check its grains is no blunder, unless it cost a date" {
+  with_server(() => {
+    class = known_season(admin())
+    ann = class.add_player("ann")
+    for _ in 0..3 { expect ann.sample("E1", 964).status() == 201 }
+    for move in ["1/open", "2/open", "2/send", "3/open", "3/send"] {
+      expect ann.post("/samples/{move}").status() == 200
+    }
+
+    expect ann.withdraw(3).status() == 200
+    class.pass_days(2)
+    for _ in 0..2 { expect ann.sample("E1", 964).status() == 201 }
+    expect ann.dig("E1", 964).status() == 201
+    for _ in 0..2 { expect ann.sample("E1", 198).status() == 201 }
+    for number in [5, 6] { expect ann.post("/samples/{number}/open").status() == 200 }
+
+    found = class.instructor.get("{ann.path}/assessment")
+    expect List.filled_by(7, i => found.text_at("samples.{i}.verdict")).join(" ")
+      == "opened exposed_to_light opened exposed_to_light opened opened dates_too_old"
+  })
+}
