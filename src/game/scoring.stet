@@ -27,10 +27,12 @@ pub fn compare_orders(proposed: [Layer], truth: [Layer]) -> Pairs {
   pairs
 }
 
-pub type Verdict = sound | dates_too_old | exposed_to_light
+pub type Verdict = sound | dates_too_old | exposed_to_light | opened
 
 // Whether a sample was worth a date. `event` is the one that left its layer.
 pub fn judge(sample: Sample, event: Event) -> Verdict {
+  // Checking the grains is a fair use of a tube, so long as no date is then spent on it.
+  if sample.grains is not none and sample.due_on is none { return :opened }
   if sample.has_seen_light { return :exposed_to_light }
   if event.inherited_years > 0 { :dates_too_old } else { :sound }
 }
