@@ -1,7 +1,7 @@
 import server/scenarios
 import ../game/fixtures { a1, c1, new_flood, on_day, pit, small_site }
 import ../game/season { Terms }
-import ../scenes { admin, known_season, with_server }
+import ../scenes { admin, known_season, refusal_of, with_server }
 
 with scenarios
 
@@ -153,4 +153,19 @@ test "whatever is done with a tube, its verdict changes only if it's opened" (
     expect sample_lessons(trench, small_site.history(), [])[0].verdict.name
       == if was_opened { once_opened } else { as_taken }
   }
+}
+
+test "a team that handed nothing in is scored like any other" {
+  with_server(() => {
+    class = known_season(admin())
+    ann = class.add_player("ann")
+    (path, score) = ("{ann.path}/score", `{"points":0,"comment":"Nothing came."}`)
+    expect refusal_of(class.instructor.put(path, score)) == "409 season_open"
+
+    class.close()
+    expect class.instructor.put(path, score).status() == 204
+    (found, teams) = (ann.get("/assessment"), class.instructor.get("{class.path}/teams"))
+    expect found.json_at("score") == score and found.json_at("pairs") == "null"
+    expect teams.json_at("teams.0.has_proposal") == "false" and teams.int_at("teams.0.points") == 0
+  })
 }
