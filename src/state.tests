@@ -236,9 +236,9 @@ test "a proposal has the next revision and its true author, and is never removed
 
 fn give_score(edit state: State) { state.scores.put("red", Score { points: 100, comment: "" }) }
 
-test "only its instructor scores a team, once it has proposed and the season is closed" {
+test "only its instructor scores a team, once the season is closed, with or without a proposal" {
   (user, is_closed, has_proposed) = (each("ida", "ann", "jo"), each(true, false), each(true, false))
   var state = if is_closed { closed_spring() } else { spring() }
   if has_proposed { state.propose("ann") }
-  expect state.allows(user, give_score) == (user == "ida" and is_closed and has_proposed)
+  expect state.allows(user, give_score) == (user == "ida" and is_closed)
 }

@@ -16,7 +16,7 @@ test "only the instructor scores a proposal, and only once it's final" {
     class.close()
     expect ann.client.put(path, score).status() == 403
     expect class.instructor.put(path, `{"points":101}`).status() == 400
-    expect class.instructor.put("{bo.path}/score", score).text_at("error") == "no_proposal"
+    expect class.instructor.put("{bo.path}/score", score).status() == 204
     expect class.instructor.put(path, score).status() == 204
 
     expect ann.get("/assessment").json_at("score") == score
@@ -167,5 +167,25 @@ test "a team that handed nothing in is scored like any other" {
     (found, teams) = (ann.get("/assessment"), class.instructor.get("{class.path}/teams"))
     expect found.json_at("score") == score and found.json_at("pairs") == "null"
     expect teams.json_at("teams.0.has_proposal") == "false" and teams.int_at("teams.0.points") == 0
+  })
+}
+
+test "once a season is closed, every team can be scored, whatever it did and whoever is on it" {
+  (has_dug, has_proposed, has_left) = (each(false, true), each(false, true), each(false, true))
+  with_server(() => {
+    class = known_season(admin())
+    (ann, empty) = (class.add_player("ann"), class.add_team("Empty"))
+    if has_dug { expect ann.dig("E1", 964).status() == 201 }
+    if has_proposed { expect ann.propose([964]).status() == 200 }
+    if has_left {
+      expect class.instructor.delete("{ann.path}/members/ann").status() == 204
+    }
+
+    class.close()
+
+    for team in [ann.path, empty, class.add_team("Late")] {
+      expect class.instructor.put("{team}/score", `{"points":5}`).status() == 204
+      expect class.instructor.get("{team}/assessment").int_at("score.points") == 5
+    }
   })
 }
