@@ -80,7 +80,7 @@ On the rest:
 - A proposal lists only layers that the team has uncovered, once each. It may leave some out, or go
   against the layering. In the assessment, a pair is missed if either of its layers is left out.
 - An event that later pits removed entirely isn't part of the true history.
-- A score needs a closed season and a proposal. The instructor may revise it. A null `comment` gets 400.
+- A score needs a closed season. The instructor may revise it. A null `comment` gets 400.
 - Accounts, seasons and teams are never deleted. An instructor has at most 1,000 seasons, a season
   100 teams and a team 100 students. A season's or team's name has at most 200 bytes, and an
   argument or a comment 20,000.

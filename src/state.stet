@@ -227,12 +227,10 @@ fn guard_scores(before: State, after: State, edit tx: Tx) {
   tx.guard_rule("only its instructor scores a team", by_instructor)
 
   is_final = after.scores.all_changes(before.scores, (team_id, _, _) => {
-    before.teams.get(team_id) is some(team)
-      and before.season_of(team).is_closed
-      and after.proposals.has(team_id)
+    before.teams.get(team_id) is some(team) and before.season_of(team).is_closed
   })
 
-  kept_is_final = tx.keeps_rule("a score needs a closed season and a proposal", is_final)
+  kept_is_final = tx.keeps_rule("a score needs a closed season", is_final)
   proved require kept_is_final
 }
 

@@ -27,10 +27,6 @@ fn give_score(caller: SignedIn<Text>, request: Request, id: Str, new: NewScore) 
       fail error.conflict("Close the season first.", code: "season_open")
     }
 
-    if not state.proposals.has(id) {
-      fail error.conflict("That team proposed no history.", code: "no_proposal")
-    }
-
     comment = new.comment else state.scores.get(id)?.comment else ""
     state.scores.put(id, Score { points: new.points, comment })
     http.empty(204)
