@@ -1,11 +1,5 @@
 # Notes
 
-## Open questions for the owner
-- Should a tube be withdrawn once its result has come back? The ticket on withdrawing lists no refusal
-  for that. But a team could then read an age, take its date back and date every tube, which breaks
-  rule 5. So from its `due_on` day a tube gets 409 `already_reported`, after the ticket's refusals. So
-  does one that came back `exposed_to_light`, since that result costs a date too.
-
 ## Rules that must always hold
 1. Soil that we've removed is gone for good. We can never dig it or sample it again.
 2. A sample that has seen light never gives us an age.
@@ -28,7 +22,7 @@
 15. A score's comment changes only when our instructor sends a new one.
 
 ## Other rules
-The owner has settled these eight:
+The owner has settled these nine:
 - Each team digs its own copy of the season's site.
 - A day is a turn, which the instructor ends.
 - The instructor gives the score. The service's comparisons with the true history only help.
@@ -40,6 +34,8 @@ The owner has settled these eight:
   reset.
 - One account's share of memory isn't capped. An instructor who uses all their seasons and teams takes
   about 1 GB, and a student on a team can hold tens of MB for a day with 100,000 idempotency keys.
+- From its `due_on` day, withdrawing a tube gets 409 `already_reported`, even if it came back
+  `exposed_to_light`.
 
 On findings:
 - A null in place of `findings`, or of any field of a finding, gets 400. Leave the field out instead.
