@@ -17,7 +17,8 @@ data Contradiction { layers: List<Int> }
 data Chronology is Json { layers: List<Entry>, contradictions: List<Contradiction> }
 data Pairs { right: Int, wrong: Int, missed: Int }
 data Tally { shown: Int, misled: Int, lucky: Int, wrong: Int }
-data Assessment is Json { pairs: Pairs, tally: Tally }
+data Score is Json { points: Int, comment: Text }
+data Assessment is Json { score: Score, pairs: Pairs, tally: Tally }
 data Team { tally: Tally }
 data Teams is Json { teams: List<Team> }
 
@@ -38,6 +39,7 @@ const largest_season = """
 const most_dates = 100
 const most_findings = 100
 const longest_argument = 20_000
+const longest_comment = 20_000
 const password = "a long password"
 
 // Starts the server, and waits until it says that it's ready.
@@ -122,8 +124,12 @@ fn main() {
 
   truth = lab.get_json<History>("/seasons/{season}/history").oldest_first.map(entry => entry.layer)
   argument = "\u{1}".repeat(longest_argument)  // JSON needs six bytes for each of these.
-  proposal = json.object().put("oldest_first", truth).put("argument", argument)
-  put(ann, "/teams/{team}/proposal", proposal.put("findings", longest_findings(truth)).finish())
+  proposal = json.object()
+    .put("oldest_first", truth)
+    .put("argument", argument)
+    .put("findings", longest_findings(truth))
+  put(ann, "/teams/{team}/proposal", proposal.finish())
+  put(ann, "/teams/{team}/proposal", proposal.put("replaces", 1).finish())
 
   chronology = ann.get_json<Chronology>("/teams/{team}/chronology")
   if chronology.layers.size != truth.size { panic("a layer wasn't found") }
@@ -134,8 +140,13 @@ fn main() {
   if ann.get_json<Chronology>("/teams/{team}/chronology") != chronology { panic("work was lost") }
 
   _ = lab.post("/seasons/{season}/close", :empty)
+  comment = "\u{1}".repeat(longest_comment)
+  put(lab, "/teams/{team}/score", json.encode(Score { points: 99, comment }))
+  put(lab, "/teams/{team}/score", `{"points": 100}`)
+
   perfect = Pairs { right: truth.size * (truth.size - 1) / 2, wrong: 0, missed: 0 }
-  Assessment { pairs, tally } = ann.get_json<Assessment>("/teams/{team}/assessment")
+  Assessment { score, pairs, tally } = ann.get_json<Assessment>("/teams/{team}/assessment")
+  if score.points != 100 or score.comment != comment { panic("the score wasn't kept") }
   if pairs != perfect { panic("the true order wasn't marked as right") }
   if tally.wrong != truth.size or tally.shown + tally.lucky != most_findings - truth.size {
     panic("a finding got the wrong verdict")
