@@ -128,7 +128,7 @@ fn main() {
     .put("oldest_first", truth)
     .put("argument", argument)
     .put("findings", longest_findings(truth))
-  put(ann, "/teams/{team}/proposal", proposal.finish())
+  put(ann, "/teams/{team}/proposal", (copy proposal).finish())
   put(ann, "/teams/{team}/proposal", proposal.put("replaces", 1).finish())
 
   chronology = ann.get_json<Chronology>("/teams/{team}/chronology")
