@@ -54,3 +54,23 @@ test "every write can be repeated for the same reply, and keeps little in memory
     for row in kept { expect row.value.size < 3_000 }
   })
 }
+
+test "a name may have 200 bytes, and an argument or a comment 20,000, but no more" with scenarios {
+  (extra, fits) = each(("", true), ("x", false))
+  with_server(() => {
+    class = known_season(admin())
+    (lab, ann) = (class.instructor, class.add_player("ann"))
+    named = json.object().put("name", "é".repeat(100) + extra).finish()
+    for path in ["/seasons", "{class.path}/teams"] {
+      expect lab.post(path, named).status() == if fits { 201 } else { 400 }
+    }
+
+    text = "x".repeat(20_000) + extra
+    proposal = json.object().put("oldest_first", List.filled(1, 964)).put("argument", text).finish()
+    expect ann.client.put("{ann.path}/proposal", proposal).status() == if fits { 200 } else { 400 }
+
+    class.close()
+    score = json.object().put("points", 1).put("comment", text).finish()
+    expect lab.put("{ann.path}/score", score).status() == if fits { 204 } else { 400 }
+  })
+}

@@ -13,7 +13,9 @@ fn enter(path: Str, name: Str) -> TestClient {
 
 pub fn sign_up(name: Str) -> TestClient { enter("/join", name) }
 
-pub fn admin() -> TestClient { enter("/login", "lab") }
+pub fn log_in(name: Str) -> TestClient { enter("/login", name) }
+
+pub fn admin() -> TestClient { log_in("lab") }
 
 pub fn appoint(name: Str) -> TestClient {
   instructor = sign_up(name)

@@ -57,6 +57,20 @@ test "a late repeat doesn't undo a revision, and a reused key isn't taken for a 
   })
 }
 
+test "once the season is closed, a repeat still gets its first reply, and a new proposal doesn't" {
+  with_server(() => {
+    class = known_season(admin())
+    ann = class.add_player("ann")
+    keyed = Player { ..ann, client: ann.client.with_header("idempotency-key", "key-1") }
+    first = keyed.propose([964])
+    class.close()
+
+    repeat = keyed.propose([964])
+    expect repeat.status() == 200 and repeat.body == first.body and repeat.int_at("revision") == 1
+    expect refusal_of(ann.propose([964])) == "409 season_closed"
+  })
+}
+
 // A proposal's revision and order.
 fn summary(reply: Reply) -> Text { "{reply.int_at("revision")} {reply.json_at("oldest_first")}" }
 

@@ -27,6 +27,24 @@ test "a range arrives three days after the tube is sent, even if its soil has si
   })
 }
 
+test "teams that date the same soil on different days each wait, and get the same range" {
+  with_server(() => {
+    class = known_season(admin())
+    (ann, bob) = (class.add_player("ann"), class.add_player("bob"))
+    ann.date("E1", 964)
+    class.pass_days(1)
+    bob.date("E1", 964)
+    class.pass_days(3)
+
+    for (player, due_on) in [(ann, 4), (bob, 5)] {
+      tubes = player.get("/samples")
+      expect tubes.int_at("samples.0.due_on") == due_on
+      expect tubes.text_at("samples.0.status") == "dated"
+      expect tubes.json_at("samples.0.age") == `{"youngest":1290,"oldest":1470}`
+    }
+  })
+}
+
 test "a tube that saw light, in the ground or out of it, costs a date and gives no age" {
   with_server(() => {
     class = known_season(admin())

@@ -1,5 +1,5 @@
 import server/scenarios
-import ../scenes { Player, admin, appoint, known_season, open_season, with_server }
+import ../scenes { Player, admin, appoint, known_season, open_season, refusal_of, with_server }
 
 with scenarios
 
@@ -43,6 +43,40 @@ test "a student who has left a team can't see its work by repeating a request" {
     expect keyed.dig("E1", 964).status() == 201
     expect class.instructor.delete("{ann.path}/members/ann").status() == 204
     expect keyed.dig("E1", 964).text_at("error") == "already_done"
+  })
+}
+
+test "a team keeps the work of a student who leaves, and she's still its author if she returns" {
+  with_server(() => {
+    class = known_season(admin())
+    ann = class.add_player("ann")
+    expect ann.dig("E1", 964).status() == 201
+    expect ann.propose([198, 964]).status() == 200
+    expect class.instructor.delete("{ann.path}/members/ann").status() == 204
+
+    bob = class.enroll("bob", ann.path)
+    (trench, proposal) = (bob.get("/trench"), bob.get("/proposal"))
+    expect trench.int_at("surface.E1.layer") == 198 and trench.int_at("digs_left") == 2
+    expect proposal.json_at("oldest_first") == "[198,964]" and proposal.int_at("revision") == 1
+    expect refusal_of(bob.propose([198, 964])) == "409 proposal_changed"
+    expect ann.propose([198, 964]).status() == 404
+
+    expect class.put_on_team(ann.client, ann.path).propose([198, 964]).int_at("revision") == 2
+  })
+}
+
+test "a team that's added to a closed season can read the history, but not play" {
+  with_server(() => {
+    class = known_season(admin())
+    expect class.add_player("ann").propose([964]).status() == 200
+    class.close()
+
+    bob = class.add_player("bob")
+    expect bob.client.get("{class.path}/history").int_at("oldest_first.size") == 12
+    expect bob.get("/trench").int_at("digs_left") == 0
+    for reply in [bob.dig("E1", 964), bob.sample("E1", 964), bob.propose([964])] {
+      expect refusal_of(reply) == "409 season_closed"
+    }
   })
 }
 
