@@ -21,14 +21,3 @@ pub table Refusal  | message: error.Sentence {
   repeated_finding | "A proposal has one finding at most for each layer's age and each pair's order."
   proposal_changed | "Read your team's current proposal, and name its revision to replace it."
 }
-
-pub fn Refusal.to_error(self, status: u16) -> error.Error {
-  error.new(status, @message, code: "{self}")
-}
-
-// Makes a move for a route, and turns a refusal into a 409, or a 404 if its path names nothing.
-pub fn or_conflict<T>(move: fn() -> T fails Refusal) -> T {
-  move() catch refusal {
-    fail refusal.to_error(if refusal is :no_such_sample { 404 } else { 409 })
-  }
-}

@@ -10,6 +10,7 @@ import ../game/site { Layer }
 import ../game/trench { Trench }
 import ../state { database }
 import ./findings { FindingView, NewFinding }
+import ./refusals { or_conflict }
 
 pub fn add_routes(edit router: http.Router<Text>) {
   router.write("PUT /teams/:id/proposal", propose)
@@ -66,13 +67,10 @@ fn propose(caller: SignedIn<Text>, request: Request, id: Str, new: NewProposal) 
 
   receipt = database.write(request, caller, (state, tx) => {
     season = state.season_of(access.team_to_play(state, caller, id))
-    revision = {
+    revision = or_conflict(() => {
       draft.check_allowed(season, state.trench_of(id))
       next_revision(state.proposals.get(id), tx.user_id, new.replaces)
-    } catch refusal {
-      // The path names no tube here, so one that's missing isn't a 404.
-      fail refusal.to_error(409)
-    }
+    })
 
     state.proposals.put(id, Proposal { ..draft, revision, author: tx.user_id })
     http.json_of(200, Receipt { revision })

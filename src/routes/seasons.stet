@@ -4,10 +4,10 @@ import server/http { Created, Reply, Request, Response, SignedIn, Staff }
 import server/verbs { Verbs }
 import ../access
 import ../game/formation { Plan }
-import ../game/refusal { or_conflict }
 import ../game/season { Name, Season, Terms }
 import ../game/site { Cause, Event, Layer, Material }
 import ../state { HiddenSite, database }
+import ./refusals { or_conflict }
 
 pub fn add_routes(edit router: http.Router<Text>) {
   router.write("POST /seasons", create)

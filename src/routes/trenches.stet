@@ -3,19 +3,21 @@ import json { Json }
 import server/http { Created, Reply, Request, Response, SignedIn }
 import server/verbs { Verbs }
 import ../access
-import ../game/refusal { Refusal, or_conflict }
+import ../game/refusal { Refusal }
 import ../game/season { Season }
 import ../game/site { Cause, Layer, Material, Site }
 import ../game/square { Square }
 import ../game/trench { Dig, Face, Trench }
 import ../state { database }
+import ./refusals { or_conflict }
 
 pub fn add_routes(edit router: http.Router<Text>) {
   router.read("GET /teams/:id/trench", show)
   router.write("POST /teams/:id/digs", dig)
 }
 
-// Makes one of a team's moves, and saves its trench.
+// Makes one of a team's moves, and saves its trench. A move on a tube has its number in the path,
+// so a missing tube gets 404.
 pub fn make_move(
   caller: SignedIn<Text>,
   request: Request,
@@ -26,7 +28,10 @@ pub fn make_move(
     team = access.team_to_play(state, caller, team_id)
     var trench = state.trench_of(team_id)
     site = state.hidden_site(team.season).site
-    response = or_conflict(() => move(edit trench, state.season_of(team), site))
+    response = or_conflict(not_found: :no_such_sample, () => {
+      move(edit trench, state.season_of(team), site)
+    })
+
     state.trenches.put(team_id, trench)
     response
   })
