@@ -2,7 +2,7 @@
 // trenches that look alike to their teams, though their sites and tubes may hold anything else.
 // Nothing calls this code. Add a case for each new route that's given a trench or a site.
 import server/http { Response }
-import ./game/proposal { Proposal }
+import ./game/proposal { Draft, Proposal, Revision }
 import ./game/refusal { Refusal }
 import ./game/sample { Sample }
 import ./game/season { Season }
@@ -45,7 +45,7 @@ pub type Move =
   | send(Int)
   | withdraw(Int)
   | set_aside(Int, Bool)
-  | propose(Proposal)
+  | propose(Draft, Revision, Text)
 
 type Outcome = replied(Response) | refused(Refusal)
 
@@ -58,9 +58,9 @@ fn play(edit trench: Trench, season: Season, site: Site, move: Move) -> Response
     :withdraw(number) => samples.play_withdraw(edit trench, season, number)
     :set_aside(number, is_set_aside) =>
       samples.play_set_aside(edit trench, season, number, is_set_aside)
-    :propose(proposal) => {
-      proposal.check_allowed(season, trench)
-      http.json_of(200, proposals.view(proposal, trench, season))
+    :propose(draft, revision, author) => {
+      draft.check_allowed(season, trench)
+      http.json_of(200, proposals.view(draft.accepted_as(revision, author), trench, season))
     }
   }
 }

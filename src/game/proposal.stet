@@ -15,12 +15,21 @@ pub type Argument = Text
 
 pub type Revision = Int where 1 <= it
 
+// What a student hands in.
+pub data Draft { oldest_first: Order, argument: Argument, findings: List<Finding> = [] }
+
+// A draft that has been accepted. The defaults are for those that were saved without these fields.
 pub data Proposal {
   oldest_first: Order,
   argument: Argument,
   findings: List<Finding> = [],
   revision: Revision = 1,
-  author: Text? = none,  // It's none for one that was saved before authors were kept.
+  author: Text? = none,
+}
+
+pub fn Draft.accepted_as(self, revision: Revision, author: Str) -> Proposal {
+  Draft { oldest_first, argument, findings } = self
+  Proposal { oldest_first, argument, findings, revision, author }
 }
 
 // The revision of a new proposal by `author`, if it may take the place of the team's current one.
@@ -43,7 +52,7 @@ pub fn next_revision(current: Proposal?, author: Str, replaces: Revision?) -> Re
 }
 
 // A buried layer is refused in the same way as one that doesn't exist, so guessing finds nothing.
-pub fn Proposal.check_allowed(self, season: Season, trench: Trench) {
+pub fn Draft.check_allowed(self, season: Season, trench: Trench) {
   claim succeeds
     == (not season.is_closed
       and @oldest_first.all_distinct(layer => layer)

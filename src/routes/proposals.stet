@@ -1,15 +1,16 @@
 // Handing in a history. A team may replace its own until the season is closed.
 import error
 import json { Json }
-import server/http { Request, Response, SignedIn }
+import server/http { Request, SignedIn }
 import server/verbs { Verbs }
 import ../access
-import ../game/proposal { Argument, Order, Proposal, Revision, next_revision }
+import ../game/proposal { Argument, Draft, Order, Proposal, Revision, next_revision }
 import ../game/season { Season }
 import ../game/site { Layer }
 import ../game/trench { Trench }
 import ../state { database }
 import ./findings { FindingView, NewFinding }
+import ./receipts
 import ./refusals { or_conflict }
 
 pub fn add_routes(edit router: http.Router<Text>) {
@@ -49,34 +50,26 @@ data NewProposal {
 
 NewProposal is Json { null_is_none = false }
 
-// A write's own reply stays in memory for a day in case it's repeated. A proposal may be long, so
-// its write replies with just this.
-data Receipt is Json { revision: Revision }
-
-fn revision_in(receipt: Response) -> Revision {
-  if receipt.status == 204 { return 1 }  // It was saved before proposals had revisions.
-  json.decode<Receipt>(receipt.bytes() else panic("a receipt has a body")).revision
+fn NewProposal.draft(self) -> Draft {
+  Draft {
+    oldest_first: @oldest_first,
+    argument: @argument,
+    findings: @findings.map(findings.from_fields),
+  }
 }
 
 fn propose(caller: SignedIn<Text>, request: Request, id: Str, new: NewProposal) -> ProposalView {
-  draft = Proposal {
-    oldest_first: new.oldest_first,
-    argument: new.argument,
-    findings: new.findings.map(findings.from_fields),
-  }
-
-  receipt = database.write(request, caller, (state, tx) => {
+  draft = new.draft()
+  revision = receipts.save_once(caller, request, (state, tx) => {
     season = state.season_of(access.team_to_play(state, caller, id))
-    revision = or_conflict(() => {
-      draft.check_allowed(season, state.trench_of(id))
-      next_revision(state.proposals.get(id), tx.user_id, new.replaces)
-    })
-
-    state.proposals.put(id, Proposal { ..draft, revision, author: tx.user_id })
-    http.json_of(200, Receipt { revision })
+    or_conflict(() => draft.check_allowed(season, state.trench_of(id)))
+    next = or_conflict(() => next_revision(state.proposals.get(id), tx.user_id, new.replaces))
+    state.proposals.put(id, draft.accepted_as(next, tx.user_id))
+    next
   })
 
-  accepted = Proposal { ..draft, revision: revision_in(receipt) }
+  // The reply shows what the caller handed in, even if another proposal has replaced it by now.
+  accepted = draft.accepted_as(revision, caller.id)
   database.read(request, state => {
     season = state.season_of(access.team_to_view(state, caller, id))
     view(accepted, state.trench_of(id), season)

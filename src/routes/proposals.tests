@@ -132,10 +132,6 @@ test "revisions and authors outlast a restart, and a repeat shows the revision t
   })
 }
 
-test "a repeat of a proposal that was accepted before there were revisions shows the first" {
-  expect revision_in(http.empty(204).as_repeat()) == 1
-}
-
 test "whatever fails, a proposal that's retried under its key gets just one revision" {
   with_server(() => {
     (_, ann, bob) = two_teammates()
