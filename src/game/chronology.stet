@@ -229,65 +229,3 @@ proof fn layers_are_in_order(
     extends_chain(layering, lower.layer, above.layers, above.date.layer, upper.layer)
   }
 }
-
-// Take any ages for the layers that agree with the evidence. We never rule one of them out, or call
-// that evidence contradictory.
-pub proof fn keeps_every_possible_history(
-  contacts: [Contact],
-  dates: [Date],
-  layers: [Layer],
-  ages: Map<Layer, Int>,
-) {
-  require fits_contacts(ages, contacts)
-  require every date in dates { date.age.holds(age_of(ages, date.layer)) }
-
-  claim combine(contacts, dates, layers).contradictions.is_empty()
-  claim every estimate in combine(contacts, dates, layers).estimates {
-    (if estimate.youngest is some(bound) { bound.years <= age_of(ages, estimate.layer) })
-      and if estimate.oldest is some(bound) { age_of(ages, estimate.layer) <= bound.years }
-  }
-
-  lower_is_older(ages, contacts)
-}
-
-pub spec fn age_of(ages: Map<Layer, Int>, layer: Layer) -> Int { ages.get(layer) else 0 }
-
-pub spec fn fits_contacts(ages: Map<Layer, Int>, contacts: [Contact]) -> Bool {
-  every contact in contacts { age_of(ages, contact.upper) < age_of(ages, contact.lower) }
-}
-
-pub proof fn lower_is_older(ages: Map<Layer, Int>, contacts: [Contact]) {
-  require fits_contacts(ages, contacts)
-
-  claim every top: Layer, bottom: Layer {
-    if lies_over(contacts, top, bottom) {
-      top == bottom or age_of(ages, top) < age_of(ages, bottom)
-    }
-  }
-
-  prove every chain: List<Layer>, top: Layer, bottom: Layer {
-    if is_chain(contacts, chain, top, bottom) {
-      top == bottom or age_of(ages, top) < age_of(ages, bottom)
-    }
-  } by {
-    older_at_end(ages, contacts, chain, top, bottom)
-  }
-}
-
-proof fn older_at_end(
-  ages: Map<Layer, Int>,
-  contacts: [Contact],
-  chain: [Layer],
-  top: Layer,
-  bottom: Layer,
-) {
-  require fits_contacts(ages, contacts)
-
-  claim if is_chain(contacts, chain, top, bottom) {
-    top == bottom or age_of(ages, top) < age_of(ages, bottom)
-  }
-
-  if chain.size > 1 {
-    older_at_end(ages, contacts, chain[..chain.size - 1], top, chain[chain.size - 2])
-  }
-}

@@ -1,5 +1,5 @@
 // Something that a team says of the site, and the samples that it cites for it.
-import ./chronology { age_of }
+import ./possible_history { age_of }
 import ./site { Layer }
 
 pub data Sequence { older: Layer, younger: Layer } where older != younger

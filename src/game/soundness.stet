@@ -1,13 +1,35 @@
-// Proves that a finding's standing and verdict can be trusted. A history here is any ages for the
-// layers. Nothing calls this code.
-import ./chronology { age_of, fits_contacts, lower_is_older }
+// Proves that a chronology, and a finding's standing and verdict, hold of every possible history
+// that fits the evidence. Nothing calls this code.
+import ./chronology { Date, combine }
 import ./evidence { chronology_on, evidence_on }
 import ./finding { Finding }
+import ./layering { Contact }
+import ./possible_history { age_of, are_ages_of, fits_contacts, lower_is_older }
 import ./site { Event, Layer, Site }
 import ./square { Square }
 import ./standing { judge }
 import ./trench { Trench }
-import ./verdict { Assessed, are_ages_of, assess }
+import ./verdict { Assessed, assess }
+
+// Take any ages for the layers that agree with the evidence. We never rule one of them out, or call
+// that evidence contradictory.
+pub proof fn keeps_every_possible_history(
+  contacts: [Contact],
+  dates: [Date],
+  layers: [Layer],
+  ages: Map<Layer, Int>,
+) {
+  require fits_contacts(ages, contacts)
+  require every date in dates { date.age.holds(age_of(ages, date.layer)) }
+
+  claim combine(contacts, dates, layers).contradictions.is_empty()
+  claim every estimate in combine(contacts, dates, layers).estimates {
+    (if estimate.youngest is some(bound) { bound.years <= age_of(ages, estimate.layer) })
+      and if estimate.oldest is some(bound) { age_of(ages, estimate.layer) <= bound.years }
+  }
+
+  lower_is_older(ages, contacts)
+}
 
 pub proof fn supported_is_true(finding: Finding, day: Int, trench: Trench, ages: Map<Layer, Int>) {
   require fits_contacts(ages, trench.contacts())

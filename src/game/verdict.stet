@@ -1,6 +1,6 @@
 // Compares a team's findings with the true history, to tell a proven answer from a lucky guess.
-import ./chronology { age_of }
 import ./finding { Finding, Statement }
+import ./possible_history { are_ages_of }
 import ./proposal { Proposal }
 import ./scoring
 import ./site { Event, Layer }
@@ -60,10 +60,6 @@ pub fn assess(
   })
 
   Assessed { finding, judgment, verdict, misled_by }
-}
-
-pub spec fn are_ages_of(events: Map<Layer, Event>, ages: Map<Layer, Int>) -> Bool {
-  every layer, event in events { age_of(ages, layer) == event.age }
 }
 
 fn is_true(statement: Statement, events: Map<Layer, Event>) -> Bool {
