@@ -1,14 +1,11 @@
 // Combines a team's dates with its layering. A layer is strictly older than anything above it,
 // though perhaps by less than a year, so a range's ends pass from layer to layer unchanged.
+import ./evidence {
+  Contradiction, Date, Evidence, are_contradictions, evidence_on, results_on, undisputed_of,
+}
 import ./layering { Contact, Layering, extends_chain, is_chain, lies_over }
-import ./sample { AgeRange }
 import ./site { Layer }
-
-// The laboratory's range for one sample.
-pub data Date { sample: Int, layer: Layer, age: AgeRange }
-
-// `upper` dates too old for `lower`, given that `layers` leads down from the one to the other.
-pub data Contradiction { upper: Date, lower: Date, layers: List<Layer> }
+import ./trench { Trench }
 
 // One end of a layer's range, with the date that sets it and the layers between them, top first.
 pub data Bound { years: Int, date: Date, layers: List<Layer> }
@@ -18,9 +15,20 @@ pub data Estimate { layer: Layer, youngest: Bound?, oldest: Bound? }
 
 pub data Chronology { estimates: List<Estimate>, contradictions: List<Contradiction> }
 
-// The service can't tell which side of a contradiction is wrong, so neither narrows any range.
-pub fn combine(contacts: [Contact], dates: [Date], layers: [Layer]) -> Chronology {
-  claim result.follows_from(contacts, dates)
+pub fn chronology_on(day: Int, trench: Trench) -> Chronology {
+  claim result.follows_from(trench.contacts(), results_on(day, trench))
+
+  // It lists each layer that the team has uncovered once, and no other.
+  claim result.estimates.all_distinct(estimate => estimate.layer)
+  claim every layer: Layer {
+    result.estimates.any(estimate => estimate.layer == layer) == trench.has_found(layer)
+  }
+
+  combine(evidence_on(day, trench), trench.layers().keys())
+}
+
+pub fn combine(take evidence: Evidence, layers: [Layer]) -> Chronology {
+  claim result.follows_from(evidence.layering.contacts, evidence.results)
   claim result.estimates.map(estimate => estimate.layer) == layers
 
   // However our dates disagree, we're never shown a range that ends before it begins.
@@ -28,56 +36,21 @@ pub fn combine(contacts: [Contact], dates: [Date], layers: [Layer]) -> Chronolog
 
   // Nor are we shown ranges that keep a layer from being strictly older than one above it.
   claim every upper in result.estimates {
-    every lower in result.estimates { leaves_room(contacts, upper, lower) }
+    every lower in result.estimates { leaves_room(evidence.layering.contacts, upper, lower) }
   }
 
-  layering = Layering(contacts)
-  contradictions = find_contradictions(layering, dates)
-  undisputed = without_disputed(dates, contradictions)
-  estimates = layers.map(layer => estimate_age(layering, undisputed, layer))
+  estimates = layers.map(layer => estimate_age(evidence.layering, evidence.dates, layer))
   prove every estimate in estimates { estimate.allows_an_age() } by {
-    ends_are_in_order(layering, dates, contradictions, estimate)
+    ends_are_in_order(evidence, estimate)
   }
 
   prove every upper in estimates {
-    every lower in estimates { leaves_room(contacts, upper, lower) }
+    every lower in estimates { leaves_room(evidence.layering.contacts, upper, lower) }
   } by {
-    layers_are_in_order(layering, dates, contradictions, upper, lower)
+    layers_are_in_order(evidence, upper, lower)
   }
 
-  Chronology { estimates, contradictions }
-}
-
-// The dates that `combine` narrows its ranges by.
-pub fn undisputed_dates(layering: Layering, dates: [Date]) -> List<Date> {
-  claim every date: Date {
-    result.has(date) == (dates.has(date) and not is_disputed(layering.contacts, dates, date))
-  }
-
-  without_disputed(dates, find_contradictions(layering, dates))
-}
-
-pub spec fn is_disputed(contacts: [Contact], dates: [Date], date: Date) -> Bool {
-  any other in dates {
-    (is_too_old_for(date, other) and lies_over(contacts, date.layer, other.layer))
-      or (is_too_old_for(other, date) and lies_over(contacts, other.layer, date.layer))
-  }
-}
-
-fn without_disputed(dates: [Date], contradictions: [Contradiction]) -> List<Date> {
-  dates.filter(date => not contradictions.any(found => found.upper == date or found.lower == date))
-}
-
-fn find_contradictions(layering: Layering, dates: [Date]) -> List<Contradiction> {
-  claim are_contradictions(layering.contacts, dates, result)
-
-  dates.flat_map(upper => dates.filter_map(lower => compare(layering, upper, lower)))
-}
-
-fn compare(layering: Layering, upper: Date, lower: Date) -> Contradiction? {
-  if upper.age.youngest < lower.age.oldest { return none }
-  if upper.age.youngest == lower.age.oldest and upper.layer == lower.layer { return none }
-  Contradiction { upper, lower, layers: try layering.chain(upper.layer, lower.layer) }
+  Chronology { estimates, contradictions: evidence.contradictions }
 }
 
 // Of several dates that give the same end, the first is taken.
@@ -107,43 +80,6 @@ pub spec fn Chronology.follows_from(self, contacts: [Contact], dates: [Date]) ->
   are_contradictions(contacts, dates, @contradictions) and every estimate in @estimates {
     is_supported(contacts, undisputed, estimate) and is_narrowest(contacts, undisputed, estimate)
   }
-}
-
-spec fn undisputed_of(dates: [Date], contradictions: [Contradiction]) -> [Date] {
-  dates.filter(date => every found in contradictions {
-    found.upper != date and found.lower != date
-  })
-}
-
-// Two dates of one layer can share an age, but a layer beneath needs an older one.
-spec fn is_too_old_for(upper: Date, lower: Date) -> Bool {
-  if upper.layer == lower.layer {
-    upper.age.youngest > lower.age.oldest
-  } else {
-    upper.age.youngest >= lower.age.oldest
-  }
-}
-
-spec fn clashes(contacts: [Contact], upper: Date, lower: Date, layers: [Layer]) -> Bool {
-  is_too_old_for(upper, lower) and is_chain(contacts, layers, upper.layer, lower.layer)
-}
-
-// Each one that's reported is real, and each pair of dates that clash is reported.
-spec fn are_contradictions(contacts: [Contact], dates: [Date], reported: [Contradiction]) -> Bool {
-  (every found in reported {
-    dates.has(found.upper)
-      and dates.has(found.lower)
-      and clashes(contacts, found.upper, found.lower, found.layers)
-  })
-    and every upper in dates {
-      every lower in dates {
-        every layers: List<Layer> {
-          if clashes(contacts, upper, lower, layers) {
-            any found in reported { found.upper == upper and found.lower == lower }
-          }
-        }
-      }
-    }
 }
 
 // Each end is that of a date which the contacts put on the right side of the layer.
@@ -179,17 +115,12 @@ spec fn Estimate.allows_an_age(self) -> Bool {
 }
 
 // Two dates that crossed at a layer would clash with each other, and so be disputed.
-proof fn ends_are_in_order(
-  layering: Layering,
-  dates: [Date],
-  contradictions: [Contradiction],
-  estimate: Estimate,
-) {
-  require are_contradictions(layering.contacts, dates, contradictions)
-  require is_supported(layering.contacts, undisputed_of(dates, contradictions), estimate)
+proof fn ends_are_in_order(evidence: Evidence, estimate: Estimate) {
+  require is_supported(evidence.layering.contacts, evidence.dates, estimate)
 
   claim estimate.allows_an_age()
 
+  layering = evidence.layering
   if estimate.youngest is some(above) and estimate.oldest is some(below) {
     extends_chain(layering, above.date.layer, below.layers, estimate.layer, below.date.layer)
   }
@@ -206,19 +137,13 @@ spec fn leaves_room(contacts: [Contact], upper: Estimate, lower: Estimate) -> Bo
 }
 
 // Two dates that left no room would be joined by a chain through both layers, and so be disputed.
-proof fn layers_are_in_order(
-  layering: Layering,
-  dates: [Date],
-  contradictions: [Contradiction],
-  upper: Estimate,
-  lower: Estimate,
-) {
-  require are_contradictions(layering.contacts, dates, contradictions)
-  require is_supported(layering.contacts, undisputed_of(dates, contradictions), upper)
-  require is_supported(layering.contacts, undisputed_of(dates, contradictions), lower)
+proof fn layers_are_in_order(evidence: Evidence, upper: Estimate, lower: Estimate) {
+  require is_supported(evidence.layering.contacts, evidence.dates, upper)
+  require is_supported(evidence.layering.contacts, evidence.dates, lower)
 
-  claim leaves_room(layering.contacts, upper, lower)
+  claim leaves_room(evidence.layering.contacts, upper, lower)
 
+  layering = evidence.layering
   if layering.chain(upper.layer, lower.layer) is some(between)
       and upper.youngest is some(above)
       and lower.oldest is some(below) {

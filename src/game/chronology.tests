@@ -1,3 +1,5 @@
+import ./sample { AgeRange }
+
 fn dates_of(rows: [(Int, Int, Int)]) -> List<Date> {
   List.filled_by(rows.size, i => {
     (layer, youngest, oldest) = rows[i]
@@ -8,11 +10,8 @@ fn dates_of(rows: [(Int, Int, Int)]) -> List<Date> {
 const layer_count = 6
 
 fn combined(contacts: [(Int, Int)], dates: [(Int, Int, Int)]) -> Chronology {
-  combine(
-    contacts.map(((upper, lower)) => Contact { upper: Layer(upper), lower: Layer(lower) }),
-    dates_of(dates),
-    List.filled_by(layer_count, i => Layer(i)),
-  )
+  dug = contacts.map(((upper, lower)) => Contact { upper: Layer(upper), lower: Layer(lower) })
+  combine(Evidence(dug, dates_of(dates)), List.filled_by(layer_count, i => Layer(i)))
 }
 
 fn Chronology.range(self, layer: Int) -> (Int?, Int?) {

@@ -1,3 +1,4 @@
+import ./chronology { chronology_on }
 import ./fixtures { on_day, play }
 import ./formation { Plan, Seed }
 

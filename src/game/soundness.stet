@@ -1,7 +1,7 @@
 // Proves that a chronology, and a finding's standing and verdict, hold of every possible history
 // that fits the evidence. Nothing calls this code.
-import ./chronology { Date, combine }
-import ./evidence { chronology_on, evidence_on }
+import ./chronology { chronology_on, combine }
+import ./evidence { Date, Evidence, evidence_on }
 import ./finding { Finding }
 import ./layering { Contact }
 import ./possible_history { age_of, are_ages_of, fits_contacts, lower_is_older }
@@ -22,8 +22,8 @@ pub proof fn keeps_every_possible_history(
   require fits_contacts(ages, contacts)
   require every date in dates { date.age.holds(age_of(ages, date.layer)) }
 
-  claim combine(contacts, dates, layers).contradictions.is_empty()
-  claim every estimate in combine(contacts, dates, layers).estimates {
+  claim combine(Evidence(contacts, dates), layers).contradictions.is_empty()
+  claim every estimate in combine(Evidence(contacts, dates), layers).estimates {
     (if estimate.youngest is some(bound) { bound.years <= age_of(ages, estimate.layer) })
       and if estimate.oldest is some(bound) { age_of(ages, estimate.layer) <= bound.years }
   }

@@ -1,7 +1,7 @@
 // Judges a finding by the team's own evidence. Only the samples that it cites can support it, but
 // any that count can refute it.
-import ./chronology { Date, estimate_age }
-import ./evidence { Evidence }
+import ./chronology { estimate_age }
+import ./evidence { Date, Evidence }
 import ./finding { Age, Finding, Sequence, Statement }
 import ./layering { Layering, lies_over }
 import ./site { Layer }
@@ -32,7 +32,7 @@ pub fn judge(finding: Finding, evidence: Evidence) -> Judgment {
 
 fn judge_order(order: Sequence, evidence: Evidence, cited: [Date]) -> Judgment {
   Sequence { older, younger } = order
-  Evidence { layering, dates } = evidence
+  Evidence { layering, dates, .. } = evidence
   if layering.chain(younger, older) is some(through) {
     Judgment { standing: :supported, through }
   } else if layering.chain(older, younger) is some(through) {
@@ -47,7 +47,7 @@ fn judge_order(order: Sequence, evidence: Evidence, cited: [Date]) -> Judgment {
 }
 
 fn judge_age(age: Age, evidence: Evidence, cited: [Date]) -> Judgment {
-  Evidence { layering, dates } = evidence
+  Evidence { layering, dates, .. } = evidence
   if wholly_within(layering, cited, age) is some(rests_on) {
     Judgment { standing: :supported, rests_on }
   } else if wholly_outside(layering, dates, age) is some(rests_on) {

@@ -1,6 +1,6 @@
 import random { Rng }
-import ./chronology { Bound, Chronology, Estimate }
-import ./evidence { chronology_on, evidence_on }
+import ./chronology { Bound, Chronology, Estimate, chronology_on }
+import ./evidence { evidence_on }
 import ./fixtures { draw_finding, on_day, play }
 import ./formation { Plan, Seed }
 import ./layering { Contact }
@@ -14,7 +14,7 @@ fn dated(rows: [(Int, Int, Int)]) -> Evidence {
     Date { sample: i + 1, layer: Layer(layer), age: AgeRange { youngest, oldest } }
   })
 
-  Evidence { layering: Layering([Contact { upper: Layer(1), lower: Layer(2) }]), dates }
+  Evidence([Contact { upper: Layer(1), lower: Layer(2) }], dates)
 }
 
 fn order(older: Int, younger: Int, samples: [Int]) -> Finding {

@@ -3,8 +3,8 @@ import json { Json }
 import server/http { Request, SignedIn }
 import server/verbs { Verbs }
 import ../access
-import ../game/chronology { Bound, Contradiction, Estimate }
-import ../game/evidence
+import ../game/chronology { Bound, Estimate, chronology_on }
+import ../game/evidence { Contradiction }
 import ../game/layering { Contact }
 import ../game/site { Cause, Layer, Material }
 import ../state { database }
@@ -36,7 +36,7 @@ pub data ChronologyView is Json {
 }
 
 pub fn view(trench: Trench, season: Season) -> ChronologyView {
-  found = evidence.chronology_on(season.day, trench)
+  found = chronology_on(season.day, trench)
   materials = trench.layers()
   layers = found.estimates.map((Estimate { layer, youngest, oldest }) => {
     material = materials[layer]
