@@ -1,6 +1,5 @@
-// Compares a team's work with the true history, to help the instructor score it and the team learn.
-import ./sample { Sample }
-import ./site { Event, Layer }
+// The score that an instructor gives a team, and a count of how well it ordered the layers.
+import ./site { Layer }
 
 pub type Points = Int where 0 <= it <= 100
 pub type Comment = Text where it.size <= 20_000, "must have at most 20,000 bytes"
@@ -25,14 +24,4 @@ pub fn compare_orders(proposed: [Layer], truth: [Layer]) -> Pairs {
   }
 
   pairs
-}
-
-pub type Verdict = sound | dates_too_old | exposed_to_light | opened
-
-// Whether a sample was worth a date. `event` is the one that left its layer.
-pub fn judge(sample: Sample, event: Event) -> Verdict {
-  // Checking the grains is a fair use of a tube, so long as no date is then spent on it.
-  if sample.grains is not none and sample.due_on is none { return :opened }
-  if sample.has_seen_light { return :exposed_to_light }
-  if event.inherited_years > 0 { :dates_too_old } else { :sound }
 }

@@ -3,13 +3,13 @@
 import ./chronology { chronology_on, combine }
 import ./evidence { Date, Evidence, evidence_on }
 import ./finding { Finding }
+import ./finding_verdict { AssessedFinding, assess_finding }
 import ./layering { Contact }
 import ./possible_history { age_of, are_ages_of, fits_contacts, lower_is_older }
 import ./site { Event, Layer, Site }
 import ./square { Square }
 import ./standing { judge }
 import ./trench { Trench }
-import ./verdict { Assessed, assess }
 
 // Take any ages for the layers that agree with the evidence. We never rule one of them out, or call
 // that evidence contradictory.
@@ -70,7 +70,7 @@ pub proof fn misled_names_mixed_sand(
   site: Site,
   events: Map<Layer, Event>,
   ages: Map<Layer, Int>,
-  found: Assessed,
+  found: AssessedFinding,
 ) {
   require are_ages_of(events, ages) and fits_contacts(ages, trench.contacts())
   require every sample in trench.samples { sample.is_from(site) }
@@ -78,7 +78,7 @@ pub proof fn misled_names_mixed_sand(
     if site.soil(square, level) is some(soil) { events.get(soil.event.layer) == soil.event }
   }
 
-  require found == assess(finding, judge(finding, evidence_on(day, trench)), trench, events)
+  require found == assess_finding(finding, judge(finding, evidence_on(day, trench)), trench, events)
 
   claim (found.verdict is :misled) == not found.misled_by.is_empty()
   claim every number in found.misled_by {

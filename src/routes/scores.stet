@@ -5,10 +5,11 @@ import json { Json }
 import server/http { Request, Response, SignedIn }
 import server/verbs { Verbs }
 import ../access
-import ../game/scoring { Comment, Pairs, Points, Score, Verdict }
+import ../game/finding_verdict { AssessedFinding, FindingVerdict, Tally, assess_findings }
+import ../game/scoring { Comment, Pairs, Points, Score }
 import ../game/site { Event, Layer }
 import ../game/trench { Trench }
-import ../game/verdict { Assessed, Tally }
+import ../game/tube_verdict { TubeVerdict, assess_tube }
 import ../state { State, database }
 import ./findings { FindingView }
 
@@ -38,11 +39,15 @@ data SampleLesson {
   layer: Layer,
   true_age: Int,
   was_sent: Bool,
-  verdict: Verdict,
+  verdict: TubeVerdict,
   findings_shown: Int,
 }
 
-fn sample_lessons(trench: Trench, history: [Event], assessed: [Assessed]) -> List<SampleLesson> {
+fn sample_lessons(
+  trench: Trench,
+  history: [Event],
+  assessed: [AssessedFinding],
+) -> List<SampleLesson> {
   events = Map.of(history, event => (event.layer, event))
   List.filled_by(trench.samples.size, i => {
     sample = trench.samples[i]
@@ -52,15 +57,15 @@ fn sample_lessons(trench: Trench, history: [Event], assessed: [Assessed]) -> Lis
       layer: event.layer,
       true_age: event.age,
       was_sent: sample.due_on is not none,
-      verdict: scoring.judge(sample, event),
-      findings_shown: verdict.shown_by(i + 1, assessed),
+      verdict: assess_tube(sample, event),
+      findings_shown: finding_verdict.shown_by(i + 1, assessed),
     }
   })
 }
 
-data FindingLesson { judged: Flat<FindingView>, verdict: verdict.Verdict, misled_by: List<Int> }
+data FindingLesson { judged: Flat<FindingView>, verdict: FindingVerdict, misled_by: List<Int> }
 
-fn finding_lesson(assessed: Assessed) -> FindingLesson {
+fn finding_lesson(assessed: AssessedFinding) -> FindingLesson {
   FindingLesson {
     judged: Flat(findings.view(assessed.finding, assessed.judgment)),
     verdict: assessed.verdict,
@@ -86,13 +91,13 @@ fn show_assessment(caller: SignedIn<Text>, request: Request, id: Str) -> Assessm
     history = access.site_to_reveal(state, caller, team.season).site.history()
     truth = history.map(event => event.layer)
     (proposal, trench) = (state.proposals.get(id), state.trench_of(id))
-    assessed = verdict.assess_all(proposal, state.season_of(team).day, trench, history)
+    assessed = assess_findings(proposal, state.season_of(team).day, trench, history)
     Assessment {
       score: state.scores.get(id).map(it => ScoreView { points: it.points, comment: it.comment }),
       pairs: proposal.map(it => scoring.compare_orders(it.oldest_first, truth)),
       samples: sample_lessons(trench, history, assessed),
       findings: assessed.map(finding_lesson),
-      tally: verdict.tally(assessed),
+      tally: finding_verdict.tally(assessed),
     }
   })
 }
@@ -105,6 +110,6 @@ pub fn tallies(state: State, caller: SignedIn<Text>, season_id: Str) -> Map<Text
   Map.of(state.teams.all_with_key(it => it.season, season_id).keys(), id => {
     proposal = state.proposals.get(id) else return (id, Tally {})
     if proposal.findings.is_empty() { return (id, Tally {}) }  // A trench takes a while to load.
-    (id, verdict.tally(verdict.assess_all(proposal, day, state.trench_of(id), history)))
+    (id, finding_verdict.tally(assess_findings(proposal, day, state.trench_of(id), history)))
   })
 }

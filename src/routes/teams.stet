@@ -4,9 +4,9 @@ import json { Json }
 import server/http { Created, Reply, Request, Response, SignedIn }
 import server/verbs { Verbs }
 import ../access
+import ../game/finding_verdict { Tally }
 import ../game/season { Name }
 import ../game/trench { Trench }
-import ../game/verdict { Tally }
 import ../state { Place, Team, database }
 import ./scores
 

@@ -2,40 +2,45 @@
 import ./finding { Finding, Statement }
 import ./possible_history { are_ages_of }
 import ./proposal { Proposal }
-import ./scoring
 import ./site { Event, Layer }
 import ./standing { Judgment, Standing }
 import ./trench { Trench }
+import ./tube_verdict { assess_tube }
 
-pub type Verdict = shown | misled | lucky | wrong
+pub type FindingVerdict = shown | misled | lucky | wrong
 
-table verdict_for(standing: Standing, is_true: Bool) -> Verdict {
+table verdict_for(standing: Standing, is_true: Bool) -> FindingVerdict {
   :supported               | true  => :shown
   :supported               | false => :misled
   :refuted or :unsupported | true  => :lucky
   :refuted or :unsupported | false => :wrong
 }
 
-pub data Assessed { finding: Finding, judgment: Judgment, verdict: Verdict, misled_by: List<Int> }
+pub data AssessedFinding {
+  finding: Finding,
+  judgment: Judgment,
+  verdict: FindingVerdict,
+  misled_by: List<Int>,
+}
 
 // A team that made no proposal has no findings.
-pub fn assess_all(
+pub fn assess_findings(
   proposal: Proposal?,
   day: Int,
   trench: Trench,
   history: [Event],
-) -> List<Assessed> {
+) -> List<AssessedFinding> {
   judged = (proposal else return []).judged_findings(day, trench)
   events = Map.of(history, event => (event.layer, event))
-  judged.map(((finding, judgment)) => assess(finding, judgment, trench, events))
+  judged.map(((finding, judgment)) => assess_finding(finding, judgment, trench, events))
 }
 
-pub fn assess(
+pub fn assess_finding(
   finding: Finding,
   judgment: Judgment,
   trench: Trench,
   events: Map<Layer, Event>,
-) -> Assessed {
+) -> AssessedFinding {
   claim (result.verdict is :shown | :misled) == (judgment.standing is :supported)
   claim every ages: Map<Layer, Int> {
     if are_ages_of(events, ages) {
@@ -56,10 +61,10 @@ pub fn assess(
   verdict = verdict_for(judgment.standing, is_true(finding.statement, events))
   misled_by = judgment.rests_on.filter(number => {
     sample = trench.samples[number - 1]
-    verdict is :misled and scoring.judge(sample, events[sample.layer()]) is :dates_too_old
+    verdict is :misled and assess_tube(sample, events[sample.layer()]) is :dates_too_old
   })
 
-  Assessed { finding, judgment, verdict, misled_by }
+  AssessedFinding { finding, judgment, verdict, misled_by }
 }
 
 fn is_true(statement: Statement, events: Map<Layer, Event>) -> Bool {
@@ -74,13 +79,13 @@ fn is_true(statement: Statement, events: Map<Layer, Event>) -> Bool {
 }
 
 // How many shown findings rest on a sample.
-pub fn shown_by(number: Int, findings: [Assessed]) -> Int {
+pub fn shown_by(number: Int, findings: [AssessedFinding]) -> Int {
   findings.count(it => it.verdict is :shown and it.judgment.rests_on.has(number))
 }
 
 pub data Tally { shown: Int = 0, misled: Int = 0, lucky: Int = 0, wrong: Int = 0 }
 
-pub fn tally(findings: [Assessed]) -> Tally {
+pub fn tally(findings: [AssessedFinding]) -> Tally {
   Tally {
     shown: findings.count(it => it.verdict is :shown),
     misled: findings.count(it => it.verdict is :misled),

@@ -8,10 +8,13 @@ fn stating(findings: [Finding]) -> Proposal {
 }
 
 test "an age is true up to and including each of its ends" {
-  (youngest, oldest, expected) =
-    each((1_000, 1_000, Verdict.lucky), (1_001, 2_000, Verdict.wrong), (0, 999, Verdict.wrong))
+  (youngest, oldest, expected) = each(
+    (1_000, 1_000, FindingVerdict.lucky),
+    (1_001, 2_000, FindingVerdict.wrong),
+    (0, 999, FindingVerdict.wrong),
+  )
   finding = Finding { statement: :age(Age { layer: new_flood.layer, youngest, oldest }) }
-  found = assess_all(stating([finding]), 1, Trench(small_site), small_site.history())
+  found = assess_findings(stating([finding]), 1, Trench(small_site), small_site.history())
   expect found[0].verdict == expected
 }
 
@@ -24,7 +27,7 @@ test "on a real site, only mixed sand supports what's false, or refutes what's t
   mixed = history.filter(event => event.inherited_years > 0).map(event => event.layer)
   var rng = random.new(seed)
   proposal = stating(List.filled_by(100, _ => draw_finding(trench, edit rng)))
-  for found in assess_all(proposal, 20, trench, history) {
+  for found in assess_findings(proposal, 20, trench, history) {
     Judgment { standing, rests_on, .. } = found.judgment
     too_old = rests_on.filter(number => mixed.has(trench.samples[number - 1].layer()))
     if standing is :refuted and too_old.is_empty() { expect found.verdict is :wrong }
