@@ -2,10 +2,10 @@
 import ./finding { Finding, Statement }
 import ./possible_history { are_ages_of }
 import ./proposal { Proposal }
+import ./sample { Sample }
 import ./site { Event, Layer }
 import ./standing { Judgment, Standing }
 import ./trench { Trench }
-import ./tube_verdict { assess_tube }
 
 pub type FindingVerdict = shown | misled | lucky | wrong
 
@@ -28,10 +28,9 @@ pub fn assess_findings(
   proposal: Proposal?,
   day: Int,
   trench: Trench,
-  history: [Event],
+  events: Map<Layer, Event>,
 ) -> List<AssessedFinding> {
   judged = (proposal else return []).judged_findings(day, trench)
-  events = Map.of(history, event => (event.layer, event))
   judged.map(((finding, judgment)) => assess_finding(finding, judgment, trench, events))
 }
 
@@ -60,11 +59,15 @@ pub fn assess_finding(
 
   verdict = verdict_for(judgment.standing, is_true(finding.statement, events))
   misled_by = judgment.rests_on.filter(number => {
-    sample = trench.samples[number - 1]
-    verdict is :misled and assess_tube(sample, events[sample.layer()]) is :dates_too_old
+    verdict is :misled and has_dark_mixed_sand(trench.samples[number - 1], events)
   })
 
   AssessedFinding { finding, judgment, verdict, misled_by }
+}
+
+// Such sand dates older than its layer. Any that has seen light gives no age at all.
+fn has_dark_mixed_sand(sample: Sample, events: Map<Layer, Event>) -> Bool {
+  events[sample.layer()].has_mixed_sand() and not sample.has_seen_light
 }
 
 fn is_true(statement: Statement, events: Map<Layer, Event>) -> Bool {

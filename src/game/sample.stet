@@ -55,7 +55,7 @@ pub fn Sample.check_in_hand(self) {
 
 pub fn Sample.open(edit self) {
   @check_in_hand()
-  @grains = if @soil.event.inherited_years == 0 { :clean } else { :mixed }
+  @grains = if @soil.event.has_mixed_sand() { :mixed } else { :clean }
   @has_seen_light = true
 }
 

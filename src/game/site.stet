@@ -20,6 +20,8 @@ pub table Material | cause: Cause | has_sand: Bool {
 // of its earlier signal, and so seems `inherited_years` older than its layer.
 pub data Event { layer: Layer, material: Material, age: Years, inherited_years: Years = 0 }
 
+pub fn Event.has_mixed_sand(self) -> Bool { @inherited_years > 0 }
+
 // How far the laboratory's measurement is off, in parts per thousand.
 pub type LabError = Int where -50 <= it <= 50
 
@@ -42,3 +44,5 @@ pub fn Site.history(self) -> List<Event> {
 
   events.sorted_by(event => -event.age)
 }
+
+pub fn by_layer(history: [Event]) -> Map<Layer, Event> { Map.of(history, it => (it.layer, it)) }

@@ -9,5 +9,5 @@ pub fn assess_tube(sample: Sample, event: Event) -> TubeVerdict {
   // Checking the grains is a fair use of a tube, so long as no date is then spent on it.
   if sample.grains is not none and sample.due_on is none { return :opened }
   if sample.has_seen_light { return :exposed_to_light }
-  if event.inherited_years > 0 { :dates_too_old } else { :sound }
+  if event.has_mixed_sand() { :dates_too_old } else { :sound }
 }

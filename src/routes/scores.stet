@@ -7,7 +7,7 @@ import server/verbs { Verbs }
 import ../access
 import ../game/finding_verdict { AssessedFinding, FindingVerdict, Tally, assess_findings }
 import ../game/scoring { Comment, Pairs, Points, Score }
-import ../game/site { Event, Layer }
+import ../game/site { Event, Layer, by_layer }
 import ../game/trench { Trench }
 import ../game/tube_verdict { TubeVerdict, assess_tube }
 import ../state { State, database }
@@ -45,10 +45,9 @@ data SampleLesson {
 
 fn sample_lessons(
   trench: Trench,
-  history: [Event],
+  events: Map<Layer, Event>,
   assessed: [AssessedFinding],
 ) -> List<SampleLesson> {
-  events = Map.of(history, event => (event.layer, event))
   List.filled_by(trench.samples.size, i => {
     sample = trench.samples[i]
     event = events[sample.layer()]
@@ -89,13 +88,13 @@ fn show_assessment(caller: SignedIn<Text>, request: Request, id: Str) -> Assessm
   database.read(request, state => {
     team = access.team_to_view(state, caller, id)
     history = access.site_to_reveal(state, caller, team.season).site.history()
-    truth = history.map(event => event.layer)
+    (truth, events) = (history.map(event => event.layer), by_layer(history))
     (proposal, trench) = (state.proposals.get(id), state.trench_of(id))
-    assessed = assess_findings(proposal, state.season_of(team).day, trench, history)
+    assessed = assess_findings(proposal, state.season_of(team).day, trench, events)
     Assessment {
       score: state.scores.get(id).map(it => ScoreView { points: it.points, comment: it.comment }),
       pairs: proposal.map(it => scoring.compare_orders(it.oldest_first, truth)),
-      samples: sample_lessons(trench, history, assessed),
+      samples: sample_lessons(trench, events, assessed),
       findings: assessed.map(finding_lesson),
       tally: finding_verdict.tally(assessed),
     }
@@ -106,10 +105,10 @@ fn show_assessment(caller: SignedIn<Text>, request: Request, id: Str) -> Assessm
 // the caller itself.
 pub fn tallies(state: State, caller: SignedIn<Text>, season_id: Str) -> Map<Text, Tally> {
   day = access.season_to_run(state, caller, season_id).day
-  history = access.site_to_reveal(state, caller, season_id).site.history()
+  events = by_layer(access.site_to_reveal(state, caller, season_id).site.history())
   Map.of(state.teams.all_with_key(it => it.season, season_id).keys(), id => {
     proposal = state.proposals.get(id) else return (id, Tally {})
     if proposal.findings.is_empty() { return (id, Tally {}) }  // A trench takes a while to load.
-    (id, finding_verdict.tally(assess_findings(proposal, day, state.trench_of(id), history)))
+    (id, finding_verdict.tally(assess_findings(proposal, day, state.trench_of(id), events)))
   })
 }
