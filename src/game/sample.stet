@@ -15,6 +15,10 @@ pub type Report = dated(AgeRange) | exposed_to_light
 // How the sand looks in an open tube. Mixed sand has lumps of older soil, and dates too old.
 pub type Grains = clean | mixed
 
+// What a team has done with a tube. It's `sealed` or `opened` while the team has it. Either kind
+// can be `sent`, and stays so after its result has come back, unless it's withdrawn first.
+pub type TubeState = sealed | opened | sent
+
 pub type Sample {
   pub readonly square: Square,
   pub readonly level: Int,
@@ -49,8 +53,13 @@ pub spec fn Sample.marked(self, is_set_aside: Bool) -> Sample { Sample { ..self,
 
 pub spec fn Sample.unsent(self) -> Sample { Sample { ..self, due_on: none } }
 
+pub fn Sample.state(self) -> TubeState {
+  if @due_on is not none { return :sent }
+  if @grains is none { :sealed } else { :opened }
+}
+
 pub fn Sample.check_in_hand(self) {
-  if @due_on is not none { fail Refusal.already_sent }
+  if @state() is :sent { fail Refusal.already_sent }
 }
 
 pub fn Sample.open(edit self) {
@@ -60,7 +69,8 @@ pub fn Sample.open(edit self) {
 }
 
 pub fn Sample.send(edit self, due_on: Int) {
-  @check_in_hand()
+  proved require @due_on is none
+
   @due_on = due_on
 }
 

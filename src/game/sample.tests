@@ -40,8 +40,20 @@ test "opening a tube shows its grains, and ruins it" {
   expect sent(sample).report(4) == :exposed_to_light
 }
 
+test "a tube is sealed or opened in hand, and sent from then on unless it's withdrawn" {
+  var sample = tube(new_flood)
+  in_hand = each(TubeState.sealed, TubeState.opened)
+  if in_hand is :opened { sample.open() }
+  expect sample.state() == in_hand
+
+  sample.send(due_on: 4)
+  expect sample.state() is :sent
+
+  sample.withdraw(day: 3)
+  expect sample.state() == in_hand
+}
+
 test "the laboratory keeps a tube" {
   var sample = sent(tube(new_flood))
   expect sample.open() fails :already_sent
-  expect sample.send(2) fails :already_sent
 }

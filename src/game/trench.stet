@@ -107,7 +107,7 @@ pub fn Trench.digs_left(self, season: Season) -> Int {
 pub fn Trench.tubes_left(self, season: Season) -> Int { season.terms.tubes - @samples.size }
 
 pub fn Trench.dates_left(self, season: Season) -> Int {
-  season.terms.dates - @samples.count(sample => sample.due_on is not none)
+  season.terms.dates - @samples.count(sample => sample.state() is :sent)
 }
 
 spec fn Trench.can_reach(self, season: Season, square: Square, layer: Layer) -> Bool {
@@ -274,6 +274,8 @@ pub fn Trench.send_sample(edit self, season: Season, number: Int) {
 
   season.check_open()
   position = @position_of(number)
+
+  // This comes first, so that whoever sends the last date's tube again is told that it has gone.
   @samples[position].check_in_hand()
   if @dates_left(season) <= 0 { fail Refusal.no_dates_left }
   @samples[position].send(due_on: season.day + season.terms.lab_days)

@@ -1,4 +1,5 @@
 import ./fixtures { a1, b1, c1, floor, new_flood, old_flood, on_day, pit, small_site }
+import ./season { Terms }
 import ./site { Event }
 
 fn Trench.remove(edit self, square: Square, event: Event, day: Int = 1) {
@@ -65,6 +66,14 @@ test "a team runs out of tubes and of dates, and can send a tube after the field
   for number in 1..=5 { trench.send_sample(on_day(11), number) }
   expect trench.samples[0].due_on == 14
   expect trench.send_sample(on_day(11), 6) fails :no_dates_left
+}
+
+test "a tube can't be sent twice, and is told so whether or not the team has a date left" {
+  season = on_day(1, Terms { dates: each(1, 2) })
+  var trench = Trench(small_site)
+  number = trench.fill_tube(a1, new_flood)
+  trench.send_sample(season, number)
+  expect trench.send_sample(season, number) fails :already_sent
 }
 
 test "a tube can be withdrawn until its result comes back, even if that gives no age" {

@@ -3,7 +3,7 @@ import json { Json }
 import server/http { Created, Reply, Request, Response, SignedIn }
 import server/verbs { Verbs }
 import ../access
-import ../game/sample { AgeRange, Grains }
+import ../game/sample { AgeRange, Grains, Report, TubeState }
 import ../game/season { Season }
 import ../game/site { Layer, Material, Site }
 import ../game/square { Square }
@@ -23,6 +23,16 @@ pub fn add_routes(edit router: http.Router<Text>) {
 
 // A tube that light reached in the ground looks like any other, until the laboratory reports on it.
 type Status = sealed | opened | at_lab | dated | exposed_to_light
+
+fn status_of(tube: TubeState, report: Report?) -> Status {
+  match (tube, report) {
+    (:sealed, _) => :sealed
+    (:opened, _) => :opened
+    (:sent, none) => :at_lab
+    (:sent, some(:dated(_))) => :dated
+    (:sent, some(:exposed_to_light)) => :exposed_to_light
+  }
+}
 
 data SampleView is Json {
   number: Int,
@@ -46,21 +56,13 @@ fn view(trench: Trench, season: Season, number: Int) -> SampleView {
 
   sample = trench.samples[number - 1]
   report = sample.report(season.day)
-  status: Status = match report {
-    some(:dated(_)) => :dated
-    some(:exposed_to_light) => :exposed_to_light
-    none if sample.due_on is not none => :at_lab
-    none if sample.grains is not none => :opened
-    none => :sealed
-  }
-
   SampleView {
     number,
     square: sample.square,
     layer: sample.layer(),
     material: sample.material(),
     taken_on: sample.taken_on,
-    status,
+    status: status_of(sample.state(), report),
     grains: sample.grains,
     due_on: sample.due_on,
     age: if report is some(:dated(range)) { range } else { none },

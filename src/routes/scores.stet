@@ -55,7 +55,7 @@ fn sample_lessons(
       number: i + 1,
       layer: event.layer,
       true_age: event.age,
-      was_sent: sample.due_on is not none,
+      was_sent: sample.state() is :sent,
       verdict: assess_tube(sample, event),
       findings_shown: finding_verdict.shown_by(i + 1, assessed),
     }
