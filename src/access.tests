@@ -18,7 +18,7 @@ fn do_fieldwork(class: Class, player: Player) {
   for _ in 0..2 { expect player.sample("E1", 198).status() == 201 }
   expect player.post("/samples/2/open").status() == 200
   class.pass_days(3)
-  expect player.argue([198, 964], each_form).status() == 200
+  expect player.propose([198, 964], each_form).status() == 200
 }
 
 // An instructor and their students, with one season that's been scored and one that's under way.
@@ -28,8 +28,8 @@ fn set_up_class(name: Str) -> Customer {
   graduate = past.add_player("{name}_graduate")
   graduate.date("E1", 964)
   expect graduate.propose([964]).status() == 200
-  expect graduate.revise([964], replaces: 1).status() == 200
-  expect graduate.argue([964], each_form).status() == 200
+  expect graduate.propose([964], replaces: 1).status() == 200
+  expect graduate.propose([964], each_form).status() == 200
   past.close()
   expect instructor.put("{graduate.path}/score", `{"points":50}`).status() == 204
 
@@ -74,7 +74,7 @@ test "a team can't tell what a rival has done" with scenarios {
     _ = worlds.secretly(owner: ann.client, outsiders: [bo.client, anonymous()], () => match move {
       "dig" => ann.dig("E1", 964)
       "sample" => ann.sample("E1", 964)
-      else => ann.argue([964], [`{"older":964,"younger":419}`])
+      else => ann.propose([964], [`{"older":964,"younger":419}`])
     })
 
     do_fieldwork(class, bo)
@@ -106,7 +106,7 @@ fn guess_at_buried_soil(player: Player) {
 
   for layer in [781, 800, 314] {
     expect player.propose([layer, 992]).status() == 409
-    expect player.argue([992], ["\{\"older\":{layer},\"younger\":992}"]).status() == 409
+    expect player.propose([992], ["\{\"older\":{layer},\"younger\":992}"]).status() == 409
   }
 }
 
@@ -136,7 +136,7 @@ fn work_without_results(class: Class, player: Player) {
   expect player.post("/samples/1/send").status() == 200
   expect player.withdraw(1).status() == 200
   expect player.post("/samples/3/open").status() == 409
-  expect player.argue([992, 461], findings_without_results).status() == 200
+  expect player.propose([992, 461], findings_without_results).status() == 200
   class.pass_days(2)
   expect player.get("/samples").text_at("samples.4.status") == "exposed_to_light"
   for i in [1, 2] {

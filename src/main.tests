@@ -67,7 +67,7 @@ test "a name may have 200 bytes, and an argument or a comment 20,000, but no mor
 
     text = "x".repeat(20_000) + extra
     proposal = json.object().put("oldest_first", List.filled(1, 964)).put("argument", text).finish()
-    expect ann.client.put("{ann.path}/proposal", proposal).status() == if fits { 200 } else { 400 }
+    expect ann.put("/proposal", proposal).status() == if fits { 200 } else { 400 }
 
     class.close()
     score = json.object().put("points", 1).put("comment", text).finish()

@@ -74,11 +74,18 @@ pub fn Class.put_on_team(self, take client: TestClient, team_path: Str) -> Playe
   Player { client, path: team_path }
 }
 
+// The same player, who sends this idempotency key with every request.
+pub fn Player.with_key(self, key: Int) -> Player {
+  Player { ..self, client: @client.with_header("idempotency-key", "key-{key}") }
+}
+
 pub fn Player.get(self, route: Str) -> Reply { @client.get("{@path}{route}") }
 
 pub fn Player.post(self, route: Str, body: Str = "") -> Reply {
   @client.post("{@path}{route}", body)
 }
+
+pub fn Player.put(self, route: Str, body: Str = "") -> Reply { @client.put("{@path}{route}", body) }
 
 pub fn target(square: Str, layer: Int) -> Text {
   json.object().put("square", square).put("layer", layer).finish()
@@ -103,22 +110,21 @@ pub fn Player.set_aside(self, number: Int) {
   expect @client.put("{@path}/samples/{number}/set-aside", "").status() == 200
 }
 
-pub fn Player.propose(self, take oldest_first: List<Int>) -> Reply {
-  body = json.object().put("oldest_first", oldest_first).put("argument", "So says {@client.name}.")
-  @client.put("{@path}/proposal", body.finish())
-}
+// Each finding is given as JSON. A field that isn't given is left out of the request.
+pub fn Player.propose(
+  self,
+  take oldest_first: List<Int>,
+  findings: [Str] = [],
+  replaces: Int? = none,
+) -> Reply {
+  var body =
+    json.object().put("oldest_first", oldest_first).put("argument", "So says {@client.name}.")
+  if not findings.is_empty() {
+    body = body.put("findings", json.parse("[{findings.join(",")}]").root().tree())
+  }
 
-// Proposes a history in place of the one with this revision.
-pub fn Player.revise(self, take oldest_first: List<Int>, replaces: Int) -> Reply {
-  body = json.object().put("oldest_first", oldest_first).put("argument", "So says {@client.name}.")
-  @client.put("{@path}/proposal", body.put("replaces", replaces).finish())
-}
-
-// Proposes a history with findings, each of which is given as JSON.
-pub fn Player.argue(self, take oldest_first: List<Int>, findings: [Str]) -> Reply {
-  list = json.parse("[{findings.join(",")}]").root().tree()
-  body = json.object().put("oldest_first", oldest_first).put("argument", "So says {@client.name}.")
-  @client.put("{@path}/proposal", body.put("findings", list).finish())
+  if replaces is some(revision) { body = body.put("replaces", revision) }
+  @put("/proposal", body.finish())
 }
 
 pub fn refusal_of(reply: Reply) -> Text { "{reply.status()} {reply.text_at("error")}" }

@@ -113,7 +113,7 @@ test "results that only touch across a contact contradict each other, until one 
 test "results that only touch across a contact support no finding, even in a closed season" {
   with_server(() => {
     (class, ann) = date_touching_layers()
-    proposed = ann.argue(
+    proposed = ann.propose(
       [213, 312],
       [
         `{"layer":312,"youngest":3340,"oldest":3340,"samples":[1,2]}`,

@@ -26,7 +26,7 @@ const f = `{"layer":964,"oldest":1289}`
 const g = `{"older":460,"younger":543,"samples":[4]}`
 const a_to_g = [a, b, c, d, e, f, g]
 
-fn state(player: Player, findings: [Str]) -> Reply { player.argue([703, 198, 964], findings) }
+fn state(player: Player, findings: [Str]) -> Reply { player.propose([703, 198, 964], findings) }
 
 test "findings are listed as they were given, and a new proposal replaces them all" {
   with_server(() => {
@@ -68,9 +68,9 @@ test "findings are refused in order, wherever they are in the list, and the prop
     }
 
     expect state(ann, [buried]).body == state(ann, [unreal]).body
-    expect ann.argue([964, 964], [buried]).text_at("error") == "repeated_layer"
+    expect ann.propose([964, 964], [buried]).text_at("error") == "repeated_layer"
 
-    keyed = Player { ..ann, client: ann.client.with_header("idempotency-key", "key-1") }
+    keyed = ann.with_key(1)
     for _ in 0..2 {
       expect state(keyed, [buried]).text_at("error") == "unknown_layer"
     }
@@ -113,7 +113,7 @@ test "a finding of any other shape gets 400, as do more than 100" {
     expect state(ann, List.filled(101, a)).status() == 400
 
     null_list = `{"oldest_first":[964],"argument":"So.","findings":null}`
-    expect ann.client.put("{ann.path}/proposal", null_list).status() == 400
+    expect ann.put("/proposal", null_list).status() == 400
     expect ann.get("/proposal").body == saved
   })
 }
@@ -178,7 +178,7 @@ test "one year decides a standing, and findings outlast a restart" {
 test "a repeated proposal is judged by the evidence as it is by then" {
   with_server(() => {
     (class, ann) = send_five_tubes()
-    keyed = Player { ..ann, client: ann.client.with_header("idempotency-key", "key-1") }
+    keyed = ann.with_key(1)
     expect standings(state(keyed, [b])) == [unsupported]
     class.pass_days(3)
     expect standings(state(keyed, [b])) == ["supported [] [1,5]"]

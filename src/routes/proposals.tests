@@ -33,12 +33,11 @@ test "handing in a long argument again and again doesn't store it each time" {
     ann = known_season(admin()).add_player("ann")
     argument = "x".repeat(20_000)
     body = json.object().put("oldest_first", List.filled(1, 964)).put("argument", argument).finish()
-    expect ann.client.put("{ann.path}/proposal", body).status() == 200
+    expect ann.put("/proposal", body).status() == 200
 
     before = stored_bytes()
     for key in 0..5 {
-      client = ann.client.with_header("idempotency-key", "key-{key}")
-      expect client.put("{ann.path}/proposal", body).status() == 200
+      expect ann.with_key(key).put("/proposal", body).status() == 200
     }
 
     expect stored_bytes() - before < argument.size
@@ -48,7 +47,7 @@ test "handing in a long argument again and again doesn't store it each time" {
 test "a late repeat doesn't undo a revision, and a reused key isn't taken for a saved one" {
   with_server(() => {
     ann = known_season(admin()).add_player("ann")
-    keyed = Player { ..ann, client: ann.client.with_header("idempotency-key", "key-1") }
+    keyed = ann.with_key(1)
     first = keyed.propose([964])
     expect ann.propose([964, 419]).status() == 200
     expect keyed.propose([964]).body == first.body
@@ -61,7 +60,7 @@ test "once the season is closed, a repeat still gets its first reply, and a new 
   with_server(() => {
     class = known_season(admin())
     ann = class.add_player("ann")
-    keyed = Player { ..ann, client: ann.client.with_header("idempotency-key", "key-1") }
+    keyed = ann.with_key(1)
     first = keyed.propose([964])
     class.close()
 
@@ -86,7 +85,7 @@ const changed = "409 proposal_changed"
 test "a teammate can't wipe out a proposal without knowing of it" {
   with_server(() => {
     (_, ann, bob) = two_teammates()
-    hers = ann.argue([964], [`{"older":964,"younger":419}`])
+    hers = ann.propose([964], [`{"older":964,"younger":419}`])
     expect bob.propose([419]).status() == 409
     expect bob.get("/proposal").body == hers.body
   })
@@ -95,22 +94,25 @@ test "a teammate can't wipe out a proposal without knowing of it" {
 test "only its author may leave out a proposal's revision, and every other refusal comes first" {
   with_server(() => {
     (class, ann, bob) = two_teammates()
-    expect refusal_of(ann.revise([964], replaces: 1)) == changed
+    expect refusal_of(ann.propose([964], replaces: 1)) == changed
     for revision in [1, 2] { expect ann.propose([964]).int_at("revision") == revision }
 
     expect refusal_of(bob.propose([419])) == changed
-    for other in [1, 3, Int.max_value()] { expect refusal_of(bob.revise([419], other)) == changed }
+    for other in [1, 3, Int.max_value()] {
+      expect refusal_of(bob.propose([419], replaces: other)) == changed
+    }
+
     for misshapen in ["0", "null", "-1", "1.5", `"2"`, "true", "[2]"] {
       body = `{"oldest_first":[419],"argument":"So.","replaces":` + misshapen + "}"
-      expect bob.client.put("{bob.path}/proposal", body).status() == 400
+      expect bob.put("/proposal", body).status() == 400
     }
 
     finding = `{"older":964,"younger":419}`
     expect refusal_of(bob.propose([703])) == "409 unknown_layer"
-    expect refusal_of(bob.argue([419], [finding, finding])) == "409 repeated_finding"
+    expect refusal_of(bob.propose([419], [finding, finding])) == "409 repeated_finding"
 
     class.close()
-    expect refusal_of(bob.revise([419], replaces: 1)) == "409 season_closed"
+    expect refusal_of(bob.propose([419], replaces: 1)) == "409 season_closed"
     expect summary(class.instructor.get("{ann.path}/proposal")) == "2 [964]"
   })
 }
@@ -119,14 +121,14 @@ test "revisions and authors outlast a restart, and a repeat shows the revision t
   with_server(() => {
     (_, ann, bob) = two_teammates()
     for _ in 0..2 { expect ann.propose([964]).status() == 200 }
-    keyed = Player { ..bob, client: bob.client.with_header("idempotency-key", "key-1") }
-    expect summary(keyed.revise([419], replaces: 2)) == "3 [419]"
+    keyed = bob.with_key(1)
+    expect summary(keyed.propose([419], replaces: 2)) == "3 [419]"
 
     kill()
     start([])
     expect refusal_of(ann.propose([964])) == changed
-    expect summary(ann.revise([964], replaces: 3)) == "4 [964]"
-    repeat = keyed.revise([419], replaces: 2)
+    expect summary(ann.propose([964], replaces: 3)) == "4 [964]"
+    repeat = keyed.propose([419], replaces: 2)
     expect repeat.status() == 200 and summary(repeat) == "3 [419]"
     expect summary(bob.get("/proposal")) == "4 [964]"
   })
@@ -136,10 +138,10 @@ test "whatever fails, a proposal that's retried under its key gets just one revi
   with_server(() => {
     (_, ann, bob) = two_teammates()
     expect ann.propose([964]).status() == 200
-    keyed = Player { ..bob, client: bob.client.with_header("idempotency-key", "key-1") }
-    reply = simulate(() => keyed.revise([419], replaces: 1))
+    keyed = bob.with_key(1)
+    reply = simulate(() => keyed.propose([419], replaces: 1))
     if reply.end is :status(200) { expect summary(ann.get("/proposal")) == "2 [419]" }
-    expect summary(keyed.revise([419], replaces: 1)) == "2 [419]"
+    expect summary(keyed.propose([419], replaces: 1)) == "2 [419]"
     expect summary(ann.get("/proposal")) == "2 [419]"
   })
 }
@@ -149,9 +151,10 @@ test "of two teammates who propose at once, one is kept and the other is told" {
     (_, ann, bob) = two_teammates()
     (team, current) = ([ann, bob], each(0, 4))
     for _ in 0..current { expect ann.propose([964]).status() == 200 }
-    replies = simulate(only: [], () => tasks.map_index(2, i => {
-      if current == 0 { team[i].propose([419]) } else { team[i].revise([419], current) }
-    }))
+    replaces = if current == 0 { none } else { some(current) }
+    replies = simulate(only: [], () => {
+      tasks.map_index(2, i => team[i].propose([419], replaces: replaces))
+    })
 
     expect replies.sorted_by(reply => reply.status()) is [kept, refused]
       and kept.int_at("revision") == current + 1
@@ -166,10 +169,6 @@ type Offset = Int where -1 <= it <= 1
 // `names` is how far its `replaces` is from the team's current revision.
 data Attempt { by: Teammate, names: Offset? }
 
-fn hand_in(player: Player, replaces: Int?) -> Reply {
-  if replaces is some(revision) { player.revise([964], revision) } else { player.propose([964]) }
-}
-
 test "however teammates take turns, only its author or one who names it replaces a proposal" (
   attempts: [Attempt; 20],
 ) {
@@ -178,13 +177,12 @@ test "however teammates take turns, only its author or one who names it replaces
     team = [ann, bob, class.enroll("cy", ann.path)]
     var accepted = List<(Player, Int?, Reply)>()
     for key, attempt in attempts {
-      client = team[attempt.by].client.with_header("idempotency-key", "key-{key}")
-      player = Player { client, path: ann.path }
+      player = team[attempt.by].with_key(key)
       replaces = attempt.names.map(offset => max(accepted.size + offset, 1))
       before = player.get("/proposal")
-      loses_no_others = before.status() == 404 or before.contains("So says {client.name}.")
+      loses_no_others = before.status() == 404 or before.contains("So says {player.client.name}.")
 
-      reply = hand_in(player, replaces)
+      reply = player.propose([964], replaces: replaces)
       if replaces == accepted.size or (replaces is none and loses_no_others) {
         expect reply.status() == 200 and ann.get("/proposal").body == reply.body
         accepted.push((player, replaces, reply))
@@ -197,7 +195,7 @@ test "however teammates take turns, only its author or one who names it replaces
     latest = ann.get("/proposal").body
     for i, (player, replaces, first) in reverse accepted {
       expect first.int_at("revision") == i + 1
-      expect hand_in(player, replaces).body == first.body
+      expect player.propose([964], replaces: replaces).body == first.body
       expect ann.get("/proposal").body == latest
     }
   })

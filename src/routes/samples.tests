@@ -1,8 +1,6 @@
 import tasks
 import server/scenarios { anonymous, kill, start }
-import ../scenes {
-  Class, Player, admin, known_season, open_season, refusal_of, target, with_server,
-}
+import ../scenes { Class, Player, admin, known_season, open_season, refusal_of, with_server }
 
 with scenarios
 
@@ -85,19 +83,14 @@ test "a teammate who sends the last date's tube again is told that it has gone" 
   })
 }
 
-fn sample_with_key(player: Player, key: Int) -> scenarios.Reply {
-  client = player.client.with_header("idempotency-key", "key-{key}")
-  client.post("{player.path}/samples", target("A1", 419))
-}
-
 test "whatever fails, an acknowledged sample is kept and a retry doesn't use a second tube" {
   with_server(() => {
     ann = known_season(admin()).add_player("ann")
-    replies = simulate(() => tasks.map_index(2, key => sample_with_key(ann, key)))
+    replies = simulate(() => tasks.map_index(2, key => ann.with_key(key).sample("A1", 419)))
     acknowledged = replies.count(reply => reply.end is :status(201))
     expect ann.get("/samples").int_at("samples.size") >= acknowledged
 
-    for key in 0..2 { expect sample_with_key(ann, key).status() == 201 }
+    for key in 0..2 { expect ann.with_key(key).sample("A1", 419).status() == 201 }
     expect ann.get("/samples").int_at("tubes_left") == 8
   })
 }
@@ -112,7 +105,8 @@ fn send_two_of_four_tubes() -> (Class, Player) {
   expect ann.dig("E1", 198).status() == 201
   expect ann.sample("E1", 703).status() == 201
   for number in [1, 2] { expect ann.post("/samples/{number}/send").status() == 200 }
-  expect ann.argue([703, 198, 964], [`{"layer":964,"youngest":1290,"samples":[1]}`]).status() == 200
+  expect ann.propose([703, 198, 964], [`{"layer":964,"youngest":1290,"samples":[1]}`]).status()
+    == 200
   (class, ann)
 }
 
@@ -279,7 +273,7 @@ test "a team that withdraws a tube as its day begins gets the date or the result
 test "whatever fails, an acknowledged withdrawal is kept and a late retry doesn't undo a new send" {
   with_server(() => {
     (_, ann) = send_two_of_four_tubes()
-    keyed = Player { ..ann, client: ann.client.with_header("idempotency-key", "key-1") }
+    keyed = ann.with_key(1)
     reply = simulate(() => keyed.withdraw(1))
     if reply.end is :status(200) { expect dates_left(ann) == 1 }
     expect keyed.withdraw(1).status() == 200 and dates_left(ann) == 1
@@ -294,7 +288,7 @@ test "a late retry of a send doesn't undo a withdrawal" {
   with_server(() => {
     ann = known_season(admin()).add_player("ann")
     expect ann.sample("A1", 419).status() == 201
-    keyed = Player { ..ann, client: ann.client.with_header("idempotency-key", "key-1") }
+    keyed = ann.with_key(1)
     sent = keyed.post("/samples/1/send")
     expect ann.withdraw(1).status() == 200
     expect keyed.post("/samples/1/send").body == sent.body and dates_left(ann) == 5

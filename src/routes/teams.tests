@@ -1,5 +1,5 @@
 import server/scenarios
-import ../scenes { Player, admin, appoint, known_season, open_season, refusal_of, with_server }
+import ../scenes { admin, appoint, known_season, open_season, refusal_of, with_server }
 
 with scenarios
 
@@ -39,7 +39,7 @@ test "a student who has left a team can't see its work by repeating a request" {
   with_server(() => {
     class = known_season(admin())
     ann = class.add_player("ann")
-    keyed = Player { ..ann, client: ann.client.with_header("idempotency-key", "key-1") }
+    keyed = ann.with_key(1)
     expect keyed.dig("E1", 964).status() == 201
     expect class.instructor.delete("{ann.path}/members/ann").status() == 204
     expect keyed.dig("E1", 964).text_at("error") == "already_done"
