@@ -128,9 +128,8 @@ fn work_without_results(class: Class, player: Player) {
   class.pass_days(1)
   for number in [3, 4] { expect player.post("/samples/{number}/send").status() == 200 }
   for number in [1, 3] {
-    set_aside = "{player.path}/samples/{number}/set-aside"
-    expect player.client.put(set_aside, "").status() == 200
-    expect player.client.delete(set_aside).status() == 200
+    player.set_aside(number)
+    player.restore(number)
   }
 
   expect player.post("/samples/1/send").status() == 200

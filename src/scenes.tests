@@ -1,6 +1,7 @@
 // Helpers for the tests that run the real server on a simulated network, disk and clock.
-import json
+import json { Json }
 import server/scenarios { Reply, TestClient, anonymous, as_user }
+import ./game/season { Terms }
 import ./main
 
 pub fn with_server(scene: fn()) {
@@ -31,6 +32,8 @@ pub fn open_season(take instructor: TestClient, body: Str = `{"name":"Spring"}`)
   Class { instructor, path }
 }
 
+data NewSeason is Json { name: Text, seed: Int, terms: Terms? }
+
 // Opens a season on a site that the tests know. From the top down, its square E1 has:
 //
 //     964  flood sand   6 cm  1,367 years old
@@ -40,8 +43,8 @@ pub fn open_season(take instructor: TestClient, body: Str = `{"name":"Spring"}`)
 //     543  clay         7 cm  2,910 years old
 //
 // A1 begins with 24 cm of the flood sand 419, which is 911 years old and lies on 964.
-pub fn known_season(take instructor: TestClient) -> Class {
-  open_season(instructor, `{"name":"Spring","seed":2}`)
+pub fn known_season(take instructor: TestClient, terms: Terms? = none) -> Class {
+  open_season(instructor, json.encode(NewSeason { name: "Spring", seed: 2, terms }))
 }
 
 pub fn Class.pass_days(self, count: Int) {
@@ -107,7 +110,13 @@ pub fn Player.withdraw(self, number: Int) -> Reply {
 }
 
 pub fn Player.set_aside(self, number: Int) {
-  expect @client.put("{@path}/samples/{number}/set-aside", "").status() == 200
+  reply = @put("/samples/{number}/set-aside")
+  expect reply.status() == 200 and reply.json_at("is_set_aside") == "true"
+}
+
+pub fn Player.restore(self, number: Int) {
+  reply = @client.delete("{@path}/samples/{number}/set-aside")
+  expect reply.status() == 200 and reply.json_at("is_set_aside") == "false"
 }
 
 // Each finding is given as JSON. A field that isn't given is left out of the request.
@@ -127,4 +136,5 @@ pub fn Player.propose(
   @put("/proposal", body.finish())
 }
 
+// A reply's status and error code, such as "409 season_closed".
 pub fn refusal_of(reply: Reply) -> Text { "{reply.status()} {reply.text_at("error")}" }

@@ -28,15 +28,14 @@ test "a contradiction appears when its contact is dug, and goes when a date is s
     expect clash.int_at("contradictions.0.upper.sample") == 1
     expect not clash.contains("years")
 
-    set_aside = "{ann.path}/samples/1/set-aside"
-    expect ann.client.put(set_aside, "").json_at("is_set_aside") == "true"
+    ann.set_aside(1)
     settled = ann.get("/chronology")
     expect settled.json_at("contradictions") == "[]"
     expect settled.int_at("layers.0.layer") == 198
       and settled.json_at("layers.0.youngest") == "null"
     expect settled.json_at("layers.0.oldest.through") == "[198,703]"
 
-    expect ann.client.delete(set_aside).status() == 200
+    ann.restore(1)
     expect ann.get("/chronology").body == clash.body
   })
 }

@@ -1,12 +1,13 @@
 import server/scenarios { Reply, kill, start }
-import ../scenes { Class, Player, admin, open_season, with_server }
+import ../game/season { Terms }
+import ../scenes { Class, Player, admin, known_season, refusal_of, with_server }
 
 with scenarios
 
 // Tubes 1 to 4 are from 964, 198, 703 and 460, down E1, and tube 5 is from 419 in A1. On day 4 they
 // give 1290-1470, 2780-3150, 1680-1900, 4050-4580 and 820-940.
 fn send_five_tubes() -> (Class, Player) {
-  class = open_season(admin(), `{"name":"Spring","seed":2,"terms":{"digs_per_day":10}}`)
+  class = known_season(admin(), Terms { digs_per_day: 10 })
   ann = class.add_player("ann")
   for layer in [964, 198, 703, 460] {
     ann.date("E1", layer)
@@ -62,21 +63,20 @@ test "findings are refused in order, wherever they are in the list, and the prop
     ]
 
     for (findings, code) in refusals {
-      refused = state(ann, findings)
-      expect refused.status() == 409 and refused.text_at("error") == code
+      expect refusal_of(state(ann, findings)) == "409 {code}"
       expect ann.get("/proposal").body == saved
     }
 
     expect state(ann, [buried]).body == state(ann, [unreal]).body
-    expect ann.propose([964, 964], [buried]).text_at("error") == "repeated_layer"
+    expect refusal_of(ann.propose([964, 964], [buried])) == "409 repeated_layer"
 
     keyed = ann.with_key(1)
     for _ in 0..2 {
-      expect state(keyed, [buried]).text_at("error") == "unknown_layer"
+      expect refusal_of(state(keyed, [buried])) == "409 unknown_layer"
     }
 
     class.close()
-    expect state(ann, [buried]).text_at("error") == "season_closed"
+    expect refusal_of(state(ann, [buried])) == "409 season_closed"
   })
 }
 
@@ -109,7 +109,7 @@ test "a finding of any other shape gets 400, as do more than 100" {
 
     saved = state(ann, a_to_g).body
     for finding in misshapen { expect state(ann, [finding]).status() == 400 }
-    expect state(ann, List.filled(100, a)).text_at("error") == "repeated_finding"
+    expect refusal_of(state(ann, List.filled(100, a))) == "409 repeated_finding"
     expect state(ann, List.filled(101, a)).status() == 400
 
     null_list = `{"oldest_first":[964],"argument":"So.","findings":null}`

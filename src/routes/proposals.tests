@@ -10,7 +10,7 @@ test "a team revises its proposal until the answer is out" {
     ann = class.add_player("ann")
     expect ann.get("/proposal").status() == 404
     expect ann.propose([]).status() == 400
-    expect ann.propose([198, 964]).text_at("error") == "unknown_layer"
+    expect refusal_of(ann.propose([198, 964])) == "409 unknown_layer"
 
     expect ann.dig("E1", 964).status() == 201
     upside_down = ann.propose([964, 198])
@@ -19,7 +19,7 @@ test "a team revises its proposal until the answer is out" {
     expect ann.propose([198, 964, 419]).json_at("against_layering") == "[]"
 
     class.close()
-    expect ann.propose([419]).text_at("error") == "season_closed"
+    expect refusal_of(ann.propose([419])) == "409 season_closed"
     expect class.instructor.get("{ann.path}/proposal").json_at("oldest_first") == "[198,964,419]"
   })
 }
@@ -51,7 +51,7 @@ test "a late repeat doesn't undo a revision, and a reused key isn't taken for a 
     first = keyed.propose([964])
     expect ann.propose([964, 419]).status() == 200
     expect keyed.propose([964]).body == first.body
-    expect keyed.propose([419]).text_at("error") == "key_reused"
+    expect refusal_of(keyed.propose([419])) == "409 key_reused"
     expect ann.get("/proposal").json_at("oldest_first") == "[964,419]"
   })
 }

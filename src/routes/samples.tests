@@ -1,6 +1,7 @@
 import tasks
 import server/scenarios { anonymous, kill, start }
-import ../scenes { Class, Player, admin, known_season, open_season, refusal_of, with_server }
+import ../game/season { Terms }
+import ../scenes { Class, Player, admin, known_season, refusal_of, with_server }
 
 with scenarios
 
@@ -10,7 +11,7 @@ test "a range arrives three days after the tube is sent, even if its soil has si
     ann = class.add_player("ann")
     expect ann.sample("E1", 964).text_at("status") == "sealed"
     expect ann.dig("E1", 964).status() == 201
-    expect ann.sample("E1", 964).text_at("error") == "soil_removed"
+    expect refusal_of(ann.sample("E1", 964)) == "409 soil_removed"
     expect ann.post("/samples/1/send").int_at("due_on") == 4
     expect ann.post("/samples/2/send").status() == 404
 
@@ -79,7 +80,7 @@ test "a teammate who sends the last date's tube again is told that it has gone" 
     class = known_season(admin())
     ann = class.add_player("ann")
     for _ in 0..5 { ann.date("A1", 419) }
-    expect class.enroll("bo", ann.path).post("/samples/5/send").text_at("error") == "already_sent"
+    expect refusal_of(class.enroll("bo", ann.path).post("/samples/5/send")) == "409 already_sent"
   })
 }
 
@@ -97,7 +98,7 @@ test "whatever fails, an acknowledged sample is kept and a retry doesn't use a s
 
 // Tube 1 is from 964, 2 and 3 from 198, and 4 from 703. The team's two dates go on tubes 1 and 2.
 fn send_two_of_four_tubes() -> (Class, Player) {
-  class = open_season(admin(), `{"name":"Spring","seed":2,"terms":{"field_days":2,"dates":2}}`)
+  class = known_season(admin(), Terms { field_days: 2, dates: 2 })
   ann = class.add_player("ann")
   expect ann.sample("E1", 964).status() == 201
   expect ann.dig("E1", 964).status() == 201
@@ -177,7 +178,7 @@ test "a withdrawal outlasts a restart, and its tube gives no age and supports no
 
 fn withdraw_opened_tube(ann: Player) -> scenarios.Reply {
   expect ann.post("/samples/3/send").status() == 200
-  expect ann.client.put("{ann.path}/samples/3/set-aside", "").status() == 200
+  ann.set_aside(3)
   ann.withdraw(3)
 }
 
@@ -255,7 +256,7 @@ test "teammates who withdraw the same tube at once get one date back" {
 
 test "a team that withdraws a tube as its day begins gets the date or the result, and not both" {
   with_server(() => {
-    class = open_season(admin(), `{"name":"Spring","seed":2,"terms":{"dates":1,"lab_days":1}}`)
+    class = known_season(admin(), Terms { dates: 1, lab_days: 1 })
     ann = class.add_player("ann")
     ann.date("A1", 419)
     calls = [

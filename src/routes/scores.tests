@@ -9,7 +9,7 @@ test "only the instructor scores a proposal, and only once it's final" {
     (ann, bo) = (class.add_player("ann"), class.add_player("bo"))
     (path, score) = ("{ann.path}/score", `{"points":70,"comment":"Dig deeper."}`)
     expect ann.propose([964, 419]).status() == 200
-    expect class.instructor.put(path, score).text_at("error") == "season_open"
+    expect refusal_of(class.instructor.put(path, score)) == "409 season_open"
 
     class.close()
     expect ann.client.put(path, score).status() == 403
@@ -34,7 +34,7 @@ test "afterward, a team learns how its order did, and which samples were worth t
     expect ann.dig("E1", 964).status() == 201
     ann.date("E1", 198)
     expect ann.propose([198, 419, 964]).status() == 200
-    expect ann.get("/assessment").text_at("error") == "still_hidden"
+    expect refusal_of(ann.get("/assessment")) == "403 still_hidden"
 
     class.close()
     found = ann.get("/assessment")

@@ -1,5 +1,5 @@
 import server/scenarios { anonymous }
-import ../scenes { Class, admin, known_season, open_season, sign_up, with_server }
+import ../scenes { Class, admin, known_season, open_season, refusal_of, sign_up, with_server }
 
 with scenarios
 
@@ -31,11 +31,11 @@ test "the instructor begins each day once, until the season is closed" {
     }
 
     for body in [`{"day":1}`, `{"day":4}`] {
-      expect class.instructor.put(day, body).text_at("error") == "not_tomorrow"
+      expect refusal_of(class.instructor.put(day, body)) == "409 not_tomorrow"
     }
 
     for _ in 0..2 { class.close() }
-    expect class.instructor.put(day, `{"day":3}`).text_at("error") == "season_closed"
+    expect refusal_of(class.instructor.put(day, `{"day":3}`)) == "409 season_closed"
   })
 }
 
@@ -44,7 +44,7 @@ test "students see the true history only once the season is closed" {
     class = open_season(admin())
     (ann, history) = (class.add_player("ann").client, "{class.path}/history")
     truth = class.instructor.get(history).json_at("oldest_first")
-    expect ann.get(history).text_at("error") == "still_hidden"
+    expect refusal_of(ann.get(history)) == "403 still_hidden"
     expect ann.post("{class.path}/close", "").status() == 403
 
     class.close()

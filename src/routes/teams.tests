@@ -24,8 +24,8 @@ test "a student is on one team at a time, and only the instructor moves them" {
   with_server(() => {
     class = open_season(admin())
     (ann, bo) = (class.add_player("ann"), class.add_player("bo"))
-    expect class.instructor.put("{bo.path}/members/ann", "").text_at("error") == "on_another_team"
-    expect class.instructor.put("{bo.path}/members/lab", "").text_at("error") == "is_instructor"
+    expect refusal_of(class.instructor.put("{bo.path}/members/ann", "")) == "409 on_another_team"
+    expect refusal_of(class.instructor.put("{bo.path}/members/lab", "")) == "409 is_instructor"
     expect class.instructor.delete("{bo.path}/members/ann").status() == 404
     expect ann.client.delete("{ann.path}/members/ann").status() == 403
 
@@ -42,7 +42,7 @@ test "a student who has left a team can't see its work by repeating a request" {
     keyed = ann.with_key(1)
     expect keyed.dig("E1", 964).status() == 201
     expect class.instructor.delete("{ann.path}/members/ann").status() == 204
-    expect keyed.dig("E1", 964).text_at("error") == "already_done"
+    expect refusal_of(keyed.dig("E1", 964)) == "409 already_done"
   })
 }
 

@@ -1,6 +1,6 @@
 import tasks
 import server/scenarios { power_loss, start }
-import ../scenes { admin, known_season, target, with_server }
+import ../scenes { admin, known_season, refusal_of, target, with_server }
 
 with scenarios
 
@@ -15,7 +15,7 @@ test "a dig outlasts a power cut, and leaves other teams' soil alone" {
     start([])
     trench = ann.get("/trench")
     expect trench.int_at("surface.E1.layer") == 198 and trench.int_at("digs.0.removed.layer") == 964
-    expect ann.dig("E1", 964).text_at("error") == "soil_removed"
+    expect refusal_of(ann.dig("E1", 964)) == "409 soil_removed"
     expect bo.get("/trench").int_at("surface.E1.layer") == 964
   })
 }
@@ -25,7 +25,7 @@ test "a team digs to bedrock over two days" {
     class = known_season(admin())
     ann = class.add_player("ann")
     for layer in [964, 198, 703] { expect ann.dig("E1", layer).status() == 201 }
-    expect ann.dig("E1", 460).text_at("error") == "no_digs_left"
+    expect refusal_of(ann.dig("E1", 460)) == "409 no_digs_left"
 
     class.pass_days(1)
     expect ann.dig("E1", 460).text_at("uncovered.cause") == "floor"
@@ -39,11 +39,11 @@ test "only the team digs, on the site, and while the season is open" {
     class = known_season(admin())
     ann = class.add_player("ann")
     expect class.instructor.post("{ann.path}/digs", target("E1", 964)).status() == 403
-    expect ann.dig("J10", 964).text_at("error") == "outside_site"
+    expect refusal_of(ann.dig("J10", 964)) == "409 outside_site"
     expect ann.dig("1E", 964).status() == 400
 
     class.close()
-    expect ann.dig("E1", 964).text_at("error") == "season_closed"
+    expect refusal_of(ann.dig("E1", 964)) == "409 season_closed"
   })
 }
 
