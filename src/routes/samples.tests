@@ -96,7 +96,8 @@ test "whatever fails, an acknowledged sample is kept and a retry doesn't use a s
   })
 }
 
-// Tube 1 is from 964, 2 and 3 from 198, and 4 from 703. The team's two dates go on tubes 1 and 2.
+// Tube 1 is from 964, 2 and 3 from the mixed sand 198, and 4 from 703. On day 1 of two field days,
+// the team spends both of its dates on tubes 1 and 2, and states a finding that cites tube 1.
 fn send_two_of_four_tubes() -> (Class, Player) {
   class = known_season(admin(), Terms { field_days: 2, dates: 2 })
   ann = class.add_player("ann")
@@ -106,31 +107,28 @@ fn send_two_of_four_tubes() -> (Class, Player) {
   expect ann.dig("E1", 198).status() == 201
   expect ann.sample("E1", 703).status() == 201
   for number in [1, 2] { expect ann.post("/samples/{number}/send").status() == 200 }
-  expect ann.propose([703, 198, 964], [`{"layer":964,"youngest":1290,"samples":[1]}`]).status()
-    == 200
+  finding = `{"layer":964,"youngest":1290,"samples":[1]}`
+  expect ann.propose([703, 198, 964], [finding]).status() == 200
   (class, ann)
 }
 
 fn dates_left(player: Player) -> Int { player.get("/samples").int_at("dates_left") }
 
-fn swap_mixed_tube(ann: Player) {
-  expect refusal_of(ann.post("/samples/4/send")) == "409 no_dates_left"
-  expect ann.post("/samples/3/open").text_at("grains") == "mixed"
-
-  withdrawn = ann.withdraw(2)
-  expect withdrawn.status() == 200 and withdrawn.int_at("number") == 2
-  expect withdrawn.text_at("status") == "sealed" and not withdrawn.contains("due_on")
-  expect dates_left(ann) == 1 and ann.get("/samples").int_at("tubes_left") == 6
-
-  sent = ann.post("/samples/4/send")
-  expect sent.text_at("status") == "at_lab" and sent.int_at("due_on") == 4
-  expect dates_left(ann) == 0
-}
-
 test "a withdrawn tube's date can go to another, and a refused withdrawal changes nothing" {
   with_server(() => {
     (class, ann) = send_two_of_four_tubes()
-    swap_mixed_tube(ann)
+    expect refusal_of(ann.post("/samples/4/send")) == "409 no_dates_left"
+    expect ann.post("/samples/3/open").text_at("grains") == "mixed"
+
+    withdrawn = ann.withdraw(2)
+    expect withdrawn.status() == 200 and withdrawn.int_at("number") == 2
+    expect withdrawn.text_at("status") == "sealed" and not withdrawn.contains("due_on")
+    expect dates_left(ann) == 1 and ann.get("/samples").int_at("tubes_left") == 6
+
+    sent = ann.post("/samples/4/send")
+    expect sent.text_at("status") == "at_lab" and sent.int_at("due_on") == 4
+    expect dates_left(ann) == 0
+
     saved = ann.get("/samples").body
     for number in [2, 3] { expect refusal_of(ann.withdraw(number)) == "409 not_sent" }
     expect refusal_of(ann.withdraw(5)) == "404 no_such_sample"
@@ -144,20 +142,18 @@ test "a withdrawn tube's date can go to another, and a refused withdrawal change
   })
 }
 
-// Goes on to day 4, withdrawing tube 1 on the day after the fieldwork and then restarting.
-fn withdraw_cited_tube(class: Class, ann: Player) {
-  swap_mixed_tube(ann)
-  class.pass_days(2)
-  expect ann.withdraw(1).status() == 200
-  kill()
-  start([])
-  class.pass_days(1)
-}
-
 test "a withdrawal outlasts a restart, and its tube gives no age and supports nothing" {
   with_server(() => {
     (class, ann) = send_two_of_four_tubes()
-    withdraw_cited_tube(class, ann)
+    expect ann.withdraw(2).status() == 200 and ann.post("/samples/4/send").status() == 200
+
+    // The fieldwork is over by day 3, and tube 1 is due tomorrow.
+    class.pass_days(2)
+    expect ann.withdraw(1).status() == 200
+
+    kill()
+    start([])
+    class.pass_days(1)
     tubes = ann.get("/samples")
     expect tubes.text_at("samples.3.status") == "dated" and tubes.int_at("dates_left") == 1
     expect tubes.json_at("samples.3.age") == `{"youngest":1680,"oldest":1900}`
@@ -176,17 +172,19 @@ test "a withdrawal outlasts a restart, and its tube gives no age and supports no
   })
 }
 
-fn withdraw_opened_tube(ann: Player) -> scenarios.Reply {
-  expect ann.post("/samples/3/send").status() == 200
-  ann.set_aside(3)
-  ann.withdraw(3)
-}
-
 test "a withdrawn tube stays opened and set aside if it was, and can be opened if it wasn't" {
   with_server(() => {
     (class, ann) = send_two_of_four_tubes()
-    withdraw_cited_tube(class, ann)
-    tube = withdraw_opened_tube(ann)
+    expect ann.post("/samples/3/open").status() == 200 and ann.withdraw(1).status() == 200
+
+    // Neither a restart nor the end of the fieldwork makes a difference.
+    kill()
+    start([])
+    class.pass_days(3)
+    expect ann.post("/samples/3/send").status() == 200
+    ann.set_aside(3)
+
+    tube = ann.withdraw(3)
     expect tube.text_at("status") == "opened" and tube.text_at("grains") == "mixed"
     expect tube.json_at("is_set_aside") == "true" and not tube.contains("due_on")
     expect dates_left(ann) == 1
@@ -199,8 +197,16 @@ test "a tube that's sent again waits afresh, and counts as sent once the season 
     (class, ann) = send_two_of_four_tubes()
     bo = class.add_player("bo")
     expect bo.sample("A1", 419).status() == 201
-    withdraw_cited_tube(class, ann)
-    expect withdraw_opened_tube(ann).status() == 200
+
+    // Tube 4 takes the place of 2. Tube 3 is opened, sent and withdrawn in the place of 1.
+    expect ann.withdraw(2).status() == 200 and ann.post("/samples/4/send").status() == 200
+    expect ann.withdraw(1).status() == 200
+    for move in ["open", "send"] { expect ann.post("/samples/3/{move}").status() == 200 }
+    expect ann.withdraw(3).status() == 200
+
+    kill()
+    start([])
+    class.pass_days(3)
     expect ann.post("/samples/1/send").int_at("due_on") == 7 and dates_left(ann) == 0
 
     class.pass_days(2)

@@ -3,7 +3,7 @@ import ../scenes { admin, known_season, refusal_of, with_server }
 
 with scenarios
 
-test "only the instructor scores a proposal, and only once it's final" {
+test "only the instructor scores a team, and only once the season is closed" {
   with_server(() => {
     class = known_season(admin())
     (ann, bo) = (class.add_player("ann"), class.add_player("bo"))
@@ -52,7 +52,6 @@ test "correcting a score's points keeps its comment, and an empty comment clears
   with_server(() => {
     class = known_season(admin())
     ann = class.add_player("ann")
-    expect ann.propose([964]).status() == 200
     class.close()
     steps = [
       (`{"points":50}`, 204, `{"points":50,"comment":""}`),
@@ -79,7 +78,6 @@ test "whoever scores whom, a team's comment is the last that its instructor sent
   with_server(() => {
     class = known_season(admin())
     teams = [class.add_player("ann"), class.add_player("bo")]
-    for player in teams { expect player.propose([964]).status() == 200 }
     class.close()
     for done, marking in markings {
       scored = teams[marking.team]
