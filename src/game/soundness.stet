@@ -88,6 +88,7 @@ pub proof fn misled_names_mixed_sand(
       and soil.event.inherited_years > 0
   }
 
+  // Looking a tube's layer up in the history finds the event that left its soil.
   prove every sample in trench.samples {
     site.soil(sample.square, sample.level) is some(soil)
       and events.get(sample.layer()) == soil.event
